@@ -1,0 +1,16 @@
+# Notes
+
+## Open questions about the spec
+- **What is "the same random input"?** Both readings are offered: the caller's own numbers (`Shaper`), and a seed (`Stream`).
+- **Which score chooses the order?** The spec only says that it's stated. It's BIC, or AIC on request.
+- **Where exactly does "blow up" begin?** A random walk is meant by `[0.7, 0.3]`, though as floats those add up to a hair under 1. So coefficients are also refused if a disturbance would fade by less than one part in a billion at each step.
+- **Does a drift with stable coefficients start settled?** Yes, since it's a stable part. Declaring drift only lifts the refusal.
+
+## Rules that must always hold
+1. The same random input gives me the same values, to the last bit, however I cut it into chunks and wherever I save and resume.
+2. The stable parts are settled from the first value, so I never have to throw away a warm-up.
+3. Coefficients that would blow up are refused, unless I declared that part as drift.
+4. Pink noise has the same power in each of its octaves.
+5. A fit takes the order with the lowest score, and the shorter one on a tie.
+6. The correlations that a fit reports are those of my recording, and of the noise that the fit makes.
+7. I'm never handed an infinity or a NaN as noise, and a call that fails leaves my stream as it was.

@@ -1,0 +1,2 @@
+# noise
+Turns independent random numbers into drifting, pink or autoregressive noise.
