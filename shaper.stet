@@ -1,0 +1,55 @@
+// Noise from the caller's own random numbers.
+
+part of noise
+
+// Turns random numbers, called draws, into noise. The draws should be independent, with a mean of 0
+// and a variance of 1.
+//
+// It works a draw at a time, and the parts take turns. That's why a chunk can end anywhere, even in
+// the middle of a value.
+pub type Shaper {
+  parts: List<Part>,
+  mean: F64,
+  turn: Size,  // The part that gets the next draw.
+  total: F64,  // What the parts before it have added to the value that's under way.
+} where turn < parts.size
+
+pub fn Shaper.new(parts: [Part], mean: F64 = 0.0) -> Shaper fails Problem {
+  if parts.is_empty() { fail :no_parts }
+  if not mean.is_finite() { fail :bad_mean }
+  Shaper { parts, mean, turn: 0, total: 0.0 }
+}
+
+// Returns how many more draws it takes to get the next `count` values.
+pub fn Shaper.draws_needed(self, count: Size) -> Int {
+  if count == 0 { return 0 }
+  count * @parts.size - @turn
+}
+
+// Uses all of the draws, and returns the values that they complete. If it fails, it uses none.
+pub fn Shaper.shape(edit self, draws: [F64]) -> List<F64> fails Problem {
+  check_finite(draws)
+  var ahead = copy self, values = List<F64>()
+  for draw in draws {
+    value = ahead.feed(draw) else continue
+    if not value.is_finite() { fail :overflow }
+    values.push(value)
+  }
+
+  self = ahead
+  values
+}
+
+// Takes one draw, and returns the value that it completes, if any.
+fn Shaper.feed(edit self, draw: F64) -> F64? {
+  total = @total + @parts[@turn].feed(draw)
+  if @turn + 1 < @parts.size {
+    @turn += 1
+    @total = total
+    return none
+  }
+
+  @turn = 0
+  @total = 0.0
+  @mean + total
+}

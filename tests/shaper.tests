@@ -1,0 +1,32 @@
+import noise { Shaper, white }
+
+test "a value is the mean, plus one draw for each part" {
+  var shaper = Shaper([white(2.0), white(10.0)], mean: 100.0)
+  expect shaper.shape([1.0, -1.0, 0.5, 2.0]) == [92.0, 121.0]
+}
+
+test "a chunk may end in the middle of a value" {
+  var shaper = Shaper([white(1.0), white(10.0), white(100.0)])
+  expect shaper.draws_needed(2) == 6
+  expect shaper.shape([1.0, 2.0]).is_empty()
+  expect shaper.draws_needed(0) == 0 and shaper.draws_needed(2) == 4
+  expect shaper.shape([3.0, 4.0]) == [321.0]
+}
+
+test "a size has to be finite, and can't be negative" {
+  expect white(each(-1.0, F64.nan(), F64.infinity())) fails :bad_size
+  expect white(0.0) succeeds
+}
+
+test "a shaper needs a part and a finite mean" {
+  expect Shaper([]) fails :no_parts
+  expect Shaper([white(1.0)], mean: each(F64.nan(), F64.infinity())) fails :bad_mean
+}
+
+test "a chunk that's refused changes nothing" {
+  var shaper = Shaper([white(1.0), white(10.0)])
+  expect shaper.shape([1.0]).is_empty()
+  expect shaper.shape([5.0, 5.0, F64.nan()]) fails :not_finite(2)
+  expect shaper.shape([5.0, 5.0, 1e308]) fails :overflow
+  expect shaper.shape([2.0]) == [21.0]
+}
