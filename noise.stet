@@ -3,7 +3,7 @@
 
 pub module
 
-part parts, shaper
+part parts, shaper, stream
 
 // Why a part, a stream or a call was refused.
 pub type Problem = bad_size | no_parts | bad_mean | not_finite(Int) | overflow
