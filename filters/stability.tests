@@ -1,0 +1,68 @@
+fn is_stable(coefficients: [F64]) -> Bool { rotations_if_stable(coefficients) is not none }
+
+test is_stable {
+  []                   => true
+  [0.0, 0.0]           => true
+  [0.99999999]         => true
+  [1.8, -0.9]          => true
+  [0.9999999999]       => false
+  [1.0]                => false
+  [-1.0]               => false
+  [1.01]               => false
+  [0.6, 0.6]           => false
+  [2.0, -1.0]          => false
+  [1.2, -1.0]          => false
+  [1e308, -1e308, 0.5] => false
+}
+
+test "a random walk isn't let in by the rounding of its coefficients" {
+  expect not is_stable([0.7, 0.3])
+  expect not is_stable([1.9, -0.9])
+  expect not is_stable([2.98, -2.9601, 0.9801])
+}
+
+test "the sines are the partial correlations" {
+  rotations = rotations_if_stable([0.5, 0.25]) else panic("it's stable")
+  expect rotations.map(rotation => rotation.sine) == [2.0 / 3.0, 0.25]
+}
+
+// Returns the coefficients that have the roots of `coefficients`, and those of `factor`.
+fn combined(coefficients: [F64], factor: [F64]) -> List<F64> {
+  var product = List.filled(coefficients.size + factor.size, 0.0)
+  for i, a in coefficients { product[i] += a }
+  for j, b in factor {
+    product[j] += b
+    for i, a in coefficients { product[i + j + 1] -= a * b }
+  }
+
+  product
+}
+
+// These are in eighths, so that the coefficients are exact. A pair is real ± imaginary * i.
+type Eighths = Int where -9 <= it <= 9
+type Roots = single(Eighths) | pair(Eighths, Eighths)
+type FewRoots = List<Roots> where it.size <= 6
+
+test "it's stable just when all of its roots are inside the unit circle" (all_roots: FewRoots) {
+  var coefficients = List<F64>(), are_inside = true
+  for roots in all_roots {
+    (factor, radius_squared) = match roots {
+      :single(root) => (copy [F64(root) / 8.0][..], root * root)
+      :pair(real, imaginary) => {
+        square = real * real + imaginary * imaginary
+        (copy [F64(real) / 4.0, -F64(square) / 64.0][..], square)
+      }
+    }
+
+    coefficients = combined(coefficients, factor)
+    are_inside = are_inside and radius_squared < 64
+    expect is_stable(coefficients) == are_inside
+  }
+}
+
+test "roots that crowd near the edge are judged rightly" {
+  var coefficients = List<F64>()
+  for _ in 0..6 { coefficients = combined(coefficients, [127.0 / 128.0]) }
+  expect is_stable(combined(coefficients, [127.0 / 128.0]))
+  expect not is_stable(combined(coefficients, [each(1.0, 129.0 / 128.0)]))
+}
