@@ -6,12 +6,13 @@ pub module
 part parts, shaper, stream
 
 // Why a part, a stream or a call was refused.
-pub type Problem = bad_size | no_parts | bad_mean | not_finite(Int) | overflow
+pub type Problem = bad_size | unstable | no_parts | bad_mean | not_finite(Int) | overflow
 
 Problem is Shown {
   fn text(self) -> Text {
     match self {
-      :bad_size => "a part's size has to be finite, and can't be negative"
+      :bad_size => "a part's size or shock has to be finite, and can't be negative"
+      :unstable => "the coefficients would blow up, or never settle"
       :no_parts => "noise needs at least one part"
       :bad_mean => "the mean has to be finite"
       :not_finite(index) => "the number at index {index} isn't finite"

@@ -2,18 +2,54 @@
 
 part of noise
 
+import ./filters/lattice { Lattice }
+import ./filters/stability
+
 // One ingredient of the noise. A stream runs its own copy, so a part can be used many times.
-pub type Part { size: F64 }
+pub type Part { scale: F64, filter: Filter }
+
+type Filter = white | stable(Lattice)
 
 // Noise with no memory, whose standard deviation is `size`.
 pub fn white(size: F64) -> Part fails Problem {
   check_size(size)
-  Part { size }
+  Part { scale: size, filter: :white }
+}
+
+// Each value is `coefficients[0]` times the last one, plus `coefficients[1]` times the one before,
+// and so on, plus a fresh random number whose standard deviation is `shock`. It fails with
+// :unstable if the values would have no long-run state.
+pub fn autoregression(shock: F64, coefficients: [F64]) -> Part fails Problem {
+  check_size(shock)
+  check_finite(coefficients)
+  rotations = stability.rotations_if_stable(coefficients) else fail :unstable
+  stable_part(shock, Lattice(rotations))
+}
+
+fn stable_part(shock: F64, take lattice: Lattice) -> Part fails Problem {
+  scale = shock / lattice.shock()
+  if not scale.is_finite() { fail :overflow }
+  Part { scale, filter: :stable(lattice) }
 }
 
 fn check_size(size: F64) fails Problem {
   if not size.is_finite() or size < 0.0 { fail :bad_size }
 }
 
-// Takes one random number, and returns the part's next value.
-fn Part.feed(self, draw: F64) -> F64 { @size * draw }
+// Returns how many more draws the part takes before the one that gives its first value.
+fn Part.draws_to_settle(self) -> Size {
+  match @filter {
+    :white => 0
+    :stable(lattice) => lattice.draws_to_settle()
+  }
+}
+
+// Takes one draw, and returns the part's next value, or none if the draw went to settle it.
+fn Part.feed(edit self, draw: F64) -> F64? {
+  value = match edit @filter {
+    :white => draw
+    :stable(lattice) => try lattice.feed(draw)
+  }
+
+  @scale * value
+}

@@ -20,10 +20,11 @@ pub fn Shaper.new(parts: [Part], mean: F64 = 0.0) -> Shaper fails Problem {
   Shaper { parts, mean, turn: 0, total: 0.0 }
 }
 
-// Returns how many more draws it takes to get the next `count` values.
+// Returns how many more draws it takes to get the next `count` values. A value takes one for each
+// part, and the first takes more, to settle the stable parts.
 pub fn Shaper.draws_needed(self, count: Size) -> Int {
   if count == 0 { return 0 }
-  count * @parts.size - @turn
+  @parts.sum(part => part.draws_to_settle()) + count * @parts.size - @turn
 }
 
 // Uses all of the draws, and returns the values that they complete. If it fails, it uses none.
@@ -42,7 +43,8 @@ pub fn Shaper.shape(edit self, draws: [F64]) -> List<F64> fails Problem {
 
 // Takes one draw, and returns the value that it completes, if any.
 fn Shaper.feed(edit self, draw: F64) -> F64? {
-  total = @total + @parts[@turn].feed(draw)
+  value = try @parts[@turn].feed(draw)
+  total = @total + value
   if @turn + 1 < @parts.size {
     @turn += 1
     @total = total

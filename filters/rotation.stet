@@ -5,3 +5,7 @@
 // rotation adds no energy, rounding a filter's angles can't make it blow up.
 
 pub data Rotation { sine: F64, cosine: F64 }
+
+pub fn Rotation.apply(self, input: F64, memory: F64) -> (F64, F64) {
+  (@cosine * input + @sine * memory, @cosine * memory - @sine * input)
+}

@@ -1,8 +1,8 @@
-import noise { Part, white }
+import noise { Part, Shaper, autoregression, white }
 import random
 
 // A few of each kind of part, for generated tests to mix.
-pub type Kind = white | silent
+pub type Kind = white | silent | smooth | ringing
 
 pub type Kinds = List<Kind> where 1 <= it.size <= 5
 
@@ -10,6 +10,8 @@ pub fn parts_of(kinds: [Kind]) -> List<Part> {
   kinds.map(kind => match kind {
     :white => white(0.3)
     :silent => white(0.0)
+    :smooth => autoregression(0.1, [0.95])
+    :ringing => autoregression(0.7, [1.2, -0.9, 0.1])
   })
 }
 
@@ -20,3 +22,18 @@ pub fn normal_draws(count: Size, seed: Int) -> List<F64> {
 
 // Unlike ==, a comparison of these tells 0.0 from -0.0.
 pub fn bits(values: [F64]) -> List<u64> { values.map(value => value.bits()) }
+
+// Noise is linear in its draws, so its statistics can be found with no sampling. `result[t][i]` is
+// how much of draw i is in value t, and the covariance of two values is the dot product of their
+// rows.
+pub fn draw_weights(parts: [Part], count: Size) -> List<List<F64>> {
+  draw_count = Shaper(parts).draws_needed(count)
+  var weights = List.filled(count, List<F64>())
+  for i in 0..draw_count {
+    var shaper = Shaper(parts)
+    values = shaper.shape(List.filled_by(draw_count, j => if j == i { 1.0 } else { 0.0 }))
+    for t, value in values { weights[t].push(value) }
+  }
+
+  weights
+}

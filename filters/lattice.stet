@@ -1,0 +1,39 @@
+// A stable autoregression of variance 1, run as a normalized lattice (Gray and Markel, 1975). Up to
+// rounding, it gives the same values as the usual weighted sum of earlier ones.
+
+import ./rotation { Rotation }
+
+// `memory[0]` is the latest value. Each later cell is the part of an earlier value that the values
+// since then don't account for, scaled to a variance of 1.
+pub type Lattice { rotations: List<Rotation>, memory: List<F64> }
+  where memory.size <= rotations.size
+
+pub fn Lattice.new(take rotations: List<Rotation>) -> Lattice { Lattice { rotations, memory: [] } }
+
+// Returns the standard deviation of the part of a value that earlier ones don't predict.
+pub fn Lattice.shock(self) -> F64 {
+  var shock = 1.0
+  for rotation in @rotations { shock *= rotation.cosine }
+  shock
+}
+
+pub fn Lattice.draws_to_settle(self) -> Size { @rotations.size - @memory.size }
+
+// The first draws fill the memory, which settles it. Each one after that gives a value.
+pub fn Lattice.feed(edit self, draw: F64) -> F64? {
+  if @draws_to_settle() == 0 { return @step(draw) }
+  @memory.push(draw)
+  none
+}
+
+fn Lattice.step(edit self, draw: F64) -> F64 {
+  var value = draw
+  for i in reverse 0..@memory.size {
+    (forward, backward) = @rotations[i].apply(value, @memory[i])
+    if i + 1 < @memory.size { @memory[i + 1] = backward }
+    value = forward
+  }
+
+  if not @memory.is_empty() { @memory[0] = value }
+  value
+}
