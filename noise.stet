@@ -12,7 +12,7 @@ Problem is Shown {
   fn text(self) -> Text {
     match self {
       :bad_size => "a part's size or shock has to be finite, and can't be negative"
-      :unstable => "the coefficients would blow up, or never settle"
+      :unstable => "the coefficients would blow up, or never settle, and weren't declared as drift"
       :no_parts => "noise needs at least one part"
       :bad_mean => "the mean has to be finite"
       :not_finite(index) => "the number at index {index} isn't finite"

@@ -3,12 +3,13 @@
 part of noise
 
 import ./filters/lattice { Lattice }
+import ./filters/recurrence { Recurrence }
 import ./filters/stability
 
 // One ingredient of the noise. A stream runs its own copy, so a part can be used many times.
 pub type Part { scale: F64, filter: Filter }
 
-type Filter = white | stable(Lattice)
+type Filter = white | stable(Lattice) | drifting(Recurrence)
 
 // Noise with no memory, whose standard deviation is `size`.
 pub fn white(size: F64) -> Part fails Problem {
@@ -26,6 +27,14 @@ pub fn autoregression(shock: F64, coefficients: [F64]) -> Part fails Problem {
   stable_part(shock, Lattice(rotations))
 }
 
+// An autoregression that's allowed to wander off or blow up, and by default a random walk. It
+// starts from a past of zeros, unless its coefficients are stable, in which case it starts settled.
+pub fn drift(shock: F64, coefficients: [F64] = [1.0]) -> Part fails Problem {
+  autoregression(shock, coefficients) catch :unstable {
+    Part { scale: shock, filter: :drifting(Recurrence(coefficients)) }
+  }
+}
+
 fn stable_part(shock: F64, take lattice: Lattice) -> Part fails Problem {
   scale = shock / lattice.shock()
   if not scale.is_finite() { fail :overflow }
@@ -39,17 +48,17 @@ fn check_size(size: F64) fails Problem {
 // Returns how many more draws the part takes before the one that gives its first value.
 fn Part.draws_to_settle(self) -> Size {
   match @filter {
-    :white => 0
+    :white | :drifting(_) => 0
     :stable(lattice) => lattice.draws_to_settle()
   }
 }
 
 // Takes one draw, and returns the part's next value, or none if the draw went to settle it.
 fn Part.feed(edit self, draw: F64) -> F64? {
-  value = match edit @filter {
-    :white => draw
-    :stable(lattice) => try lattice.feed(draw)
+  match edit @filter {
+    :white => @scale * draw
+    :stable(lattice) => @scale * try lattice.feed(draw)
+    // This is scaled first, so that a drift only overflows when its values do.
+    :drifting(recurrence) => recurrence.step(@scale * draw)
   }
-
-  @scale * value
 }

@@ -1,8 +1,8 @@
-import noise { Part, Shaper, autoregression, white }
+import noise { Part, Shaper, autoregression, drift, white }
 import random
 
 // A few of each kind of part, for generated tests to mix.
-pub type Kind = white | silent | smooth | ringing
+pub type Kind = white | silent | smooth | ringing | walk | trend
 
 pub type Kinds = List<Kind> where 1 <= it.size <= 5
 
@@ -12,6 +12,8 @@ pub fn parts_of(kinds: [Kind]) -> List<Part> {
     :silent => white(0.0)
     :smooth => autoregression(0.1, [0.95])
     :ringing => autoregression(0.7, [1.2, -0.9, 0.1])
+    :walk => drift(0.01)
+    :trend => drift(0.001, [2.0, -1.0])
   })
 }
 
