@@ -6,12 +6,20 @@ pub module
 part parts, shaper, stream
 
 // Why a part, a stream or a call was refused.
-pub type Problem = bad_size | unstable | no_parts | bad_mean | not_finite(Int) | overflow
+pub type Problem =
+  | bad_size
+  | bad_octaves
+  | unstable
+  | no_parts
+  | bad_mean
+  | not_finite(Int)
+  | overflow
 
 Problem is Shown {
   fn text(self) -> Text {
     match self {
       :bad_size => "a part's size or shock has to be finite, and can't be negative"
+      :bad_octaves => "pink noise has from 1 to {max_octaves} octaves"
       :unstable => "the coefficients would blow up, or never settle, and weren't declared as drift"
       :no_parts => "noise needs at least one part"
       :bad_mean => "the mean has to be finite"

@@ -3,18 +3,26 @@
 part of noise
 
 import ./filters/lattice { Lattice }
+import ./filters/pink_chain { Octaves, PinkChain, max_octaves }
 import ./filters/recurrence { Recurrence }
 import ./filters/stability
 
 // One ingredient of the noise. A stream runs its own copy, so a part can be used many times.
 pub type Part { scale: F64, filter: Filter }
 
-type Filter = white | stable(Lattice) | drifting(Recurrence)
+type Filter = white | pink(PinkChain) | stable(Lattice) | drifting(Recurrence)
 
 // Noise with no memory, whose standard deviation is `size`.
 pub fn white(size: F64) -> Part fails Problem {
   check_size(size)
   Part { scale: size, filter: :white }
+}
+
+// Noise with the same power in each of `octaves` octaves, counted down from half the sample rate.
+// Below those, its spectrum levels off. Its standard deviation is `size`.
+pub fn pink(size: F64, octaves: Int = 16) -> Part fails Problem {
+  check_size(size)
+  Part { scale: size, filter: :pink(PinkChain(Octaves.of(octaves) else fail :bad_octaves)) }
 }
 
 // Each value is `coefficients[0]` times the last one, plus `coefficients[1]` times the one before,
@@ -49,6 +57,7 @@ fn check_size(size: F64) fails Problem {
 fn Part.draws_to_settle(self) -> Size {
   match @filter {
     :white | :drifting(_) => 0
+    :pink(chain) => chain.draws_to_settle()
     :stable(lattice) => lattice.draws_to_settle()
   }
 }
@@ -57,6 +66,7 @@ fn Part.draws_to_settle(self) -> Size {
 fn Part.feed(edit self, draw: F64) -> F64? {
   match edit @filter {
     :white => @scale * draw
+    :pink(chain) => @scale * try chain.feed(draw)
     :stable(lattice) => @scale * try lattice.feed(draw)
     // This is scaled first, so that a drift only overflows when its values do.
     :drifting(recurrence) => recurrence.step(@scale * draw)

@@ -1,8 +1,8 @@
-import noise { Part, Shaper, autoregression, drift, white }
+import noise { Part, Shaper, autoregression, drift, pink, white }
 import random
 
 // A few of each kind of part, for generated tests to mix.
-pub type Kind = white | silent | smooth | ringing | walk | trend
+pub type Kind = white | silent | pink | smooth | ringing | walk | trend
 
 pub type Kinds = List<Kind> where 1 <= it.size <= 5
 
@@ -10,6 +10,7 @@ pub fn parts_of(kinds: [Kind]) -> List<Part> {
   kinds.map(kind => match kind {
     :white => white(0.3)
     :silent => white(0.0)
+    :pink => pink(0.5)
     :smooth => autoregression(0.1, [0.95])
     :ringing => autoregression(0.7, [1.2, -0.9, 0.1])
     :walk => drift(0.01)
