@@ -3,7 +3,7 @@
 
 pub module
 
-part parts, shaper, stream
+part parts, shaper, stream, saving
 
 // Why a part, a stream or a call was refused.
 pub type Problem =
@@ -14,6 +14,7 @@ pub type Problem =
   | bad_mean
   | not_finite(Int)
   | overflow
+  | bad_save
 
 Problem is Shown {
   fn text(self) -> Text {
@@ -25,6 +26,7 @@ Problem is Shown {
       :bad_mean => "the mean has to be finite"
       :not_finite(index) => "the number at index {index} isn't finite"
       :overflow => "the noise is too large for an F64"
+      :bad_save => "the save is damaged, or is of something else"
     }
   }
 }

@@ -1,12 +1,15 @@
 // A stable autoregression of variance 1, run as a normalized lattice (Gray and Markel, 1975). Up to
 // rounding, it gives the same values as the usual weighted sum of earlier ones.
 
+import bytes { Bytes }
 import ./rotation { Rotation }
 
 // `memory[0]` is the latest value. Each later cell is the part of an earlier value that the values
 // since then don't account for, scaled to a variance of 1.
 pub type Lattice { rotations: List<Rotation>, memory: List<F64> }
   where memory.size <= rotations.size
+
+pub Lattice is Bytes
 
 pub fn Lattice.new(take rotations: List<Rotation>) -> Lattice { Lattice { rotations, memory: [] } }
 

@@ -4,6 +4,7 @@
 // falls by 3 dB an octave on average. It's run as a chain of all-pass stages, each a rotation whose
 // sine is one of the poles, and a value is a weighted sum of their memories.
 
+import bytes { Bytes }
 import math
 import ./rotation { Rotation }
 
@@ -20,6 +21,8 @@ const top_zero = -0.591
 data Stage { rotation: Rotation, weight: F64 }
 
 pub type PinkChain { stages: List<Stage>, memory: List<F64> } where memory.size <= stages.size
+
+pub PinkChain is Bytes
 
 pub fn PinkChain.new(octaves: Octaves) -> PinkChain {
   var poles: List<F64> = [top_pole, root_with_corner(1.0)], zeros: List<F64> = [top_zero]

@@ -1,8 +1,12 @@
 // An autoregression that has no long-run state, and so starts from a past of zeros.
 
+import bytes { Bytes }
+
 // Both lists have the latest value first.
 pub type Recurrence { coefficients: List<F64>, past: List<F64> }
   where past.size == coefficients.size
+
+pub Recurrence is Bytes
 
 pub fn Recurrence.new(coefficients: [F64]) -> Recurrence {
   Recurrence { coefficients, past: List.filled(coefficients.size, 0.0) }
