@@ -1,0 +1,50 @@
+// A recording's mean, standard deviation and correlations.
+
+import math
+
+// `offsets` are the distances from the mean, in a unit of their own, and `energy` is the sum of
+// their squares.
+pub type Centered {
+  pub readonly mean: F64,
+  pub readonly deviation: F64,
+  offsets: List<F64>,
+  energy: F64,
+}
+
+// The values have to be finite. Returns none unless two of them differ.
+pub fn Centered.of(recording: [F64]) -> Centered? {
+  if recording.all(value => value == recording[0]) { return none }
+
+  // Scaling by a power of two is exact, and keeps the squares from overflowing or vanishing.
+  var largest = 0.0
+  for value in recording { largest = max(largest, value.abs()) }
+  (_, exponent) = largest.frexp()
+  var offsets = recording.map(value => value.ldexp(-exponent))
+
+  // The second pass takes out the first one's rounding, which matters when the mean dwarfs the
+  // noise.
+  rough_mean = remove_mean(edit offsets)
+  mean = rough_mean + remove_mean(edit offsets)
+  energy = math.dot(offsets, offsets)
+  deviation = (energy / F64(offsets.size)).sqrt()
+  Centered { mean: mean.ldexp(exponent), deviation: deviation.ldexp(exponent), offsets, energy }
+}
+
+fn remove_mean(edit values: [F64]) -> F64 {
+  mean = math.sum(values) / F64(values.size)
+  for edit value in values { value -= mean }
+  mean
+}
+
+// Returns the correlations at lags 0 to `last_lag`, which has to be less than the recording's size.
+//
+// A long lag has fewer pairs, and isn't scaled up to make up for it. That's what makes these the
+// correlations of some stable process, so that a fit to them is stable too.
+pub fn Centered.correlations(self, last_lag: Size) -> List<F64> {
+  require last_lag < @offsets.size
+
+  List.filled_by(
+    last_lag + 1,
+    lag => math.dot(@offsets[..@offsets.size - lag], @offsets[lag..]) / @energy,
+  )
+}
