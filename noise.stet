@@ -3,7 +3,7 @@
 
 pub module
 
-part parts, shaper, stream, saving
+part parts, shaper, stream, saving, fitting
 
 // Why a part, a stream or a call was refused.
 pub type Problem =
@@ -15,6 +15,8 @@ pub type Problem =
   | not_finite(Int)
   | overflow
   | bad_save
+  | too_short
+  | constant
 
 Problem is Shown {
   fn text(self) -> Text {
@@ -27,6 +29,8 @@ Problem is Shown {
       :not_finite(index) => "the number at index {index} isn't finite"
       :overflow => "the noise is too large for an F64"
       :bad_save => "the save is damaged, or is of something else"
+      :too_short => "the recording is too short"
+      :constant => "the recording never varies, so it has no correlations"
     }
   }
 }
