@@ -2,6 +2,7 @@
 
 part of noise
 
+import math
 import ./filters/rotation { Rotation }
 import ./statistics/centered { Centered }
 import ./statistics/yule_walker
@@ -23,6 +24,20 @@ pub type Fit {
   pub readonly coefficients: List<F64>,
   // The score of each order that was tried, from 0 up.
   pub readonly scores: List<F64>,
+  pub readonly correlations: Correlations,
+}
+
+pub type Lag = Int where it >= 1
+
+// How closely a fit matches its recording. Up to the fit's order they agree by construction, so
+// it's the later lags that show whether an autoregression suits the recording.
+pub data Correlations {
+  // Both are indexed by lag, so they begin with 1.
+  recorded: List<F64>,
+  fitted: List<F64>,
+  // The largest difference between the two, and their root-mean-square difference, from lag 1 on.
+  largest_gap: F64,
+  rms_gap: F64,
 }
 
 pub fn Fit.order(self) -> Size { @coefficients.size }
@@ -30,14 +45,26 @@ pub fn Fit.order(self) -> Size { @coefficients.size }
 // Fits each order up to `max_order` by the Yule-Walker equations, and keeps the one with the lowest
 // score, or the shortest of those that tie. For n values, `max_order` is 10 * log10(n) by default,
 // and no order above n - 1 is tried.
-pub fn fit(recording: [F64], max_order: Size? = none, score: Score = :bic) -> Fit fails Problem {
+//
+// The correlations are compared up to `last_lag`, which has to be less than n. By default that's
+// twice the larger of `max_order` and its default, or n - 1 if that's less.
+pub fn fit(
+  recording: [F64],
+  max_order: Size? = none,
+  score: Score = :bic,
+  last_lag: Lag? = none,
+) -> Fit fails Problem {
   check_finite(recording)
-  if recording.size < 2 { fail :too_short }
+  if recording.size <= (last_lag else 1) { fail :too_short }
   centered = Centered.of(recording) else fail :constant
   if not (centered.mean.is_finite() and centered.deviation.is_finite()) { fail :overflow }
 
-  longest = min(max_order else default_max_order(recording.size), recording.size - 1)
-  rotations = yule_walker.rotations_for(centered.correlations(longest))
+  usual_order = default_max_order(recording.size)
+  longest = min(max_order else usual_order, recording.size - 1)
+  compared = last_lag else min(2 * max(longest, usual_order), recording.size - 1)
+  recorded = centered.correlations(max(longest, compared))
+
+  rotations = yule_walker.rotations_for(recorded[..longest + 1])
   scores = scores_of(rotations, recording.size, score)
   chosen = rotations[..best_order(scores)]
   lattice = Lattice(chosen)
@@ -46,6 +73,7 @@ pub fn fit(recording: [F64], max_order: Size? = none, score: Score = :bic) -> Fi
     shock: centered.deviation * lattice.shock(),
     coefficients: yule_walker.coefficients_of(chosen),
     scores,
+    correlations: compare(recorded[..compared + 1], lattice.correlations(compared)),
     part: Part { scale: centered.deviation, filter: :stable(lattice) },
   }
 }
@@ -76,4 +104,16 @@ fn best_order(scores: [F64]) -> Size {
   }
 
   best
+}
+
+fn compare(recorded: [F64], fitted: [F64]) -> Correlations {
+  gaps = List.filled_by(recorded.size - 1, i => (recorded[i + 1] - fitted[i + 1]).abs())
+  var largest_gap = 0.0
+  for gap in gaps { largest_gap = max(largest_gap, gap) }
+  Correlations {
+    recorded,
+    fitted,
+    largest_gap,
+    rms_gap: (math.dot(gaps, gaps) / F64(gaps.size)).sqrt(),
+  }
 }

@@ -29,7 +29,7 @@ Problem is Shown {
       :not_finite(index) => "the number at index {index} isn't finite"
       :overflow => "the noise is too large for an F64"
       :bad_save => "the save is damaged, or is of something else"
-      :too_short => "the recording is too short"
+      :too_short => "a recording needs at least 2 values, and more than `last_lag`"
       :constant => "the recording never varies, so it has no correlations"
     }
   }

@@ -1,0 +1,72 @@
+import math
+import noise { Stream, autoregression, fit, pink, white }
+import ./helpers { Kinds, draw_weights, parts_of }
+import ./plain_fit { plain_covariance }
+
+test "the report is of the recording, and of the noise that the fit makes" (
+  kinds: Kinds,
+  seed: Int,
+) {
+  var source = Stream(parts_of(kinds) + [white(0.05)], seed)
+  recording = source.next(200)
+  fitted = fit(recording, max_order: 8, last_lag: 12)
+  report = fitted.correlations
+  expect report.recorded.size == 13 and report.fitted.size == 13
+
+  variance = plain_covariance(recording, 0)
+  weights = draw_weights([fitted.part], 13)
+  var largest = 0.0, squares = 0.0
+  for lag in 0..=12 {
+    recorded = plain_covariance(recording, lag) / variance
+    made = math.dot(weights[0], weights[lag]) / variance
+    expect report.recorded[lag].is_near(recorded, 1e-10)
+    expect report.fitted[lag].is_near(made, 1e-10)
+    if lag <= fitted.order() { expect made.is_near(recorded, 1e-10) }
+    largest = max(largest, (recorded - made).abs())
+    squares += (recorded - made).powi(2)
+  }
+
+  expect report.largest_gap.is_near(largest, 1e-10)
+  expect report.rms_gap.is_near((squares / 12.0).sqrt(), 1e-10)
+}
+
+test "the gaps tell a good fit from a poor one" {
+  var ringing = Stream([autoregression(1.0, [1.5, -0.7])], seed: 3)
+  expect fit(ringing.next(20_000)).correlations.largest_gap < 0.04
+
+  // One coefficient can't imitate pink noise's long memory.
+  var flicker = Stream([pink(1.0)], seed: 3)
+  expect fit(flicker.next(20_000), max_order: 1).correlations.largest_gap > 0.3
+}
+
+test "the lags that are compared" {
+  ramp = List.filled_by(100, i => F64(i))
+  expect fit(ramp).correlations.fitted.size == 41
+  expect fit(ramp, max_order: 0).correlations.fitted == [1.0] + List.filled(40, 0.0)
+  expect fit(ramp, max_order: 30).correlations.fitted.size == 61
+  expect fit(ramp[..2]).correlations.recorded == [1.0, -0.5]
+  expect fit(ramp, last_lag: 99).correlations.fitted.size == 100
+  expect fit(ramp, last_lag: 100) fails :too_short
+}
+
+test "the lags that are compared don't change the fit" {
+  wave = List.filled_by(200, i => F64(i).sin())
+  expect fit(wave, last_lag: each(1, 199)).coefficients == fit(wave).coefficients
+}
+
+test "any recording is refused, or gets a fit whose numbers are all finite" (recording: List<F64>) {
+  fitted = fit(recording) catch problem {
+    expect match problem {
+      :not_finite(index) => not recording[index].is_finite()
+      :too_short => recording.size < 2
+      :constant => recording.all(value => value == recording[0])
+      else => false
+    }
+
+    return
+  }
+
+  numbers = fitted.scores + fitted.coefficients + [fitted.mean, fitted.shock]
+  expect numbers.all(number => number.is_finite())
+  expect fitted.correlations.rms_gap <= 2.0
+}
