@@ -54,6 +54,8 @@ pub fn fit(
   score: Score = :bic,
   last_lag: Lag? = none,
 ) -> Fit fails Problem {
+  claim if succeeds { is_best(result.order(), result.scores) }
+
   check_finite(recording)
   if recording.size <= (last_lag else 1) { fail :too_short }
   centered = Centered.of(recording) else fail :constant
@@ -98,12 +100,22 @@ fn scores_of(rotations: [Rotation], count: Size, score: Score) -> List<F64> {
 }
 
 fn best_order(scores: [F64]) -> Size {
+  require not scores.is_empty()
+  claim is_best(result, scores)
+
   var best = 0
   for order, score in scores {
     if score < scores[best] { best = order }
   }
 
   best
+}
+
+// No order has a lower score than this one, and no shorter order has an equal score.
+spec fn is_best(order: Int, scores: [F64]) -> Bool {
+  0 <= order < scores.size
+    and (every other in 0..scores.size { not (scores[other] < scores[order]) })
+    and every shorter in 0..order { scores[shorter] != scores[order] }
 }
 
 fn compare(recorded: [F64], fitted: [F64]) -> Correlations {

@@ -3,7 +3,7 @@
 
 pub module
 
-part parts, shaper, stream, saving, fitting
+part parts, shaper, stream, chunking, saving, fitting
 
 // Why a part, a stream or a call was refused.
 pub type Problem =
@@ -37,4 +37,8 @@ Problem is Shown {
 
 fn check_finite(numbers: [F64]) fails Problem {
   if numbers.find_where(number => not number.is_finite()) is some(index) { fail :not_finite(index) }
+}
+
+spec fn are_finite(numbers: [F64]) -> Bool {
+  every number in numbers { number.is_finite() }
 }

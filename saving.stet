@@ -36,3 +36,7 @@ fn without_checksum(saved: [u8]) -> [u8] fails Problem {
   if crc.crc32(0, contents) != checksum { fail :bad_save }
   contents
 }
+
+pub proof fn a_shaper_resumes_as_it_was(shaper: Shaper) {
+  claim identical(Shaper.resume(shaper.save()), shaper)
+}

@@ -29,10 +29,21 @@ pub fn Shaper.draws_needed(self, count: Size) -> Int {
 
 // Uses all of the draws, and returns the values that they complete. If it fails, it uses none.
 pub fn Shaper.shape(edit self, draws: [F64]) -> List<F64> fails Problem {
+  claim succeeds == (are_finite(draws) and are_finite(values_from(old self, draws)))
+  claim if succeeds { are_finite(result) } else { identical(self, old self) }
+  claim if succeeds {
+    identical(result, values_from(old self, draws))
+      and identical(self, shaper_after(old self, draws))
+  }
+
   check_finite(draws)
   var ahead = copy self, values = List<F64>()
-  for draw in draws {
+  for at, draw in draws {
+    invariant identical(ahead, shaper_after(self, draws[..at]))
+    invariant identical(values, values_from(self, draws[..at]))
+
     value = ahead.feed(draw) else continue
+    proof draws_can_be_split(self, draws[..at + 1], draws[at + 1..])
     if not value.is_finite() { fail :overflow }
     values.push(value)
   }

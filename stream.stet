@@ -13,13 +13,32 @@ pub fn Stream.new(parts: [Part], seed: i128, mean: F64 = 0.0) -> Stream fails Pr
 
 // Returns the next `count` values. If it fails, the stream stays where it was.
 pub fn Stream.next(edit self, count: Size) -> List<F64> fails Problem {
+  claim succeeds == are_finite(first_values(old self, count))
+  claim if succeeds { are_finite(result) } else { identical(self, old self) }
+  claim if succeeds { result.size == count }
+  claim if succeeds {
+    identical(result, first_values(old self, count))
+      and identical(self, stream_after(old self, count))
+  }
+
   var ahead = copy self, values = List<F64>()
-  for _ in 0..@shaper.draws_needed(count) {
-    value = ahead.shaper.feed(ahead.generator.normal()) else continue
+  values.reserve(count)
+  for done in 0..count {
+    invariant identical(ahead, stream_after(self, done))
+    invariant identical(values, first_values(self, done))
+
+    value = ahead.step()
+    proof counts_can_be_split(self, done + 1, count - done - 1)
     if not value.is_finite() { fail :overflow }
     values.push(value)
   }
 
   self = ahead
   values
+}
+
+fn Stream.step(edit self) -> F64 {
+  loop {
+    if @shaper.feed(@generator.normal()) is some(value) { return value }
+  }
 }

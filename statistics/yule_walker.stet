@@ -26,6 +26,8 @@ pub fn rotations_for(correlations: [F64]) -> List<Rotation> {
 
 // Returns a lattice's coefficients, with the one for the latest value first.
 pub fn coefficients_of(rotations: [Rotation]) -> List<F64> {
+  claim result.size == rotations.size
+
   var coefficients = List<F64>()
   for rotation in rotations { coefficients = step_up(coefficients, rotation.sine) }
   coefficients
