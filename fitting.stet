@@ -80,11 +80,13 @@ pub fn fit(
   }
 }
 
-fn default_max_order(count: Size) -> Size {
-  (10.0 * F64(count).log10()).to_int(0, 1000) else panic("a recording has at least one value")
+fn default_max_order(count: Size) -> Lag {
+  (10.0 * F64(count).log10()).to_int(low: 1) else panic("a recording has at least two values")
 }
 
 fn scores_of(rotations: [Rotation], count: Size, score: Score) -> List<F64> {
+  claim result.size == rotations.size + 1
+
   penalty = match score {
     :bic => F64(count).ln()
     :aic => 2.0
@@ -119,6 +121,8 @@ spec fn is_best(order: Int, scores: [F64]) -> Bool {
 }
 
 fn compare(recorded: [F64], fitted: [F64]) -> Correlations {
+  require recorded.size >= 2, fitted.size == recorded.size
+
   gaps = List.filled_by(recorded.size - 1, i => (recorded[i + 1] - fitted[i + 1]).abs())
   var largest_gap = 0.0
   for gap in gaps { largest_gap = max(largest_gap, gap) }

@@ -23,6 +23,8 @@ pub fn Lattice.shock(self) -> F64 {
 // Returns the long-run correlations at lags 0 to `last_lag`. The latest value is independent of the
 // other cells and of the draws to come, so they're what a lone 1 in its cell leads to.
 pub fn Lattice.correlations(self, last_lag: Size) -> List<F64> {
+  claim result.size == last_lag + 1
+
   memory = List.filled_by(@rotations.size, i => if i == 0 { 1.0 } else { 0.0 })
   var echo = Lattice { rotations: @rotations, memory }, correlations: List<F64> = [1.0]
   for _ in 0..last_lag { correlations.push(echo.step(0.0)) }

@@ -13,6 +13,8 @@ pub type Centered {
 
 // The values have to be finite. Returns none unless two of them differ.
 pub fn Centered.of(recording: [F64]) -> Centered? {
+  claim if result is some(centered) { centered.size() == recording.size }
+
   if recording.all(value => value == recording[0]) { return none }
 
   // Scaling by a power of two is exact, and keeps the squares from overflowing or vanishing.
@@ -36,12 +38,15 @@ fn remove_mean(edit values: [F64]) -> F64 {
   mean
 }
 
+pub fn Centered.size(self) -> Size { @offsets.size }
+
 // Returns the correlations at lags 0 to `last_lag`, which has to be less than the recording's size.
 //
 // A long lag has fewer pairs, and isn't scaled up to make up for it. That's what makes these the
 // correlations of some stable process, so that a fit to them is stable too.
 pub fn Centered.correlations(self, last_lag: Size) -> List<F64> {
-  require last_lag < @offsets.size
+  require last_lag < @size()
+  claim result.size == last_lag + 1
 
   List.filled_by(
     last_lag + 1,

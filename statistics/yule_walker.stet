@@ -10,6 +10,8 @@ import ../filters/rotation { Rotation }
 pub fn rotations_for(correlations: [F64]) -> List<Rotation> {
   var rotations = List<Rotation>(), coefficients = List<F64>(), unexplained = 1.0
   for lag in 1..correlations.size {
+    invariant coefficients.size == lag - 1
+
     var surprise = correlations[lag]
     for i, coefficient in coefficients { surprise -= coefficient * correlations[lag - 1 - i] }
     sine = surprise / unexplained
@@ -34,6 +36,8 @@ pub fn coefficients_of(rotations: [Rotation]) -> List<F64> {
 }
 
 fn step_up(shorter: [F64], sine: F64) -> List<F64> {
+  claim result.size == shorter.size + 1
+
   var longer = List.filled_by(shorter.size, i => shorter[i] - sine * shorter[shorter.size - 1 - i])
   longer.push(sine)
   longer
