@@ -1,2 +1,78 @@
 # noise
-Turns independent random numbers into drifting, pink or autoregressive noise.
+Turns independent random numbers into noise with a memory: white, drifting, pink or autoregressive, or any sum of those. The stable parts are in their long-run state from the first value, so there's no warm-up to throw away. It can also fit an autoregression to a recording.
+
+Add it with `stet add DIR local/noise`, where DIR is this folder. demo/main.stet is a longer example, which draws each kind of noise.
+
+```stet
+import local/noise
+
+fn main() {
+  parts = [noise.white(0.02), noise.drift(0.0001), noise.autoregression(0.05, [1.6, -0.8])]
+  var sensor = noise.Stream(parts, seed: 7, mean: 21.0)
+  var readings = sensor.next(5000)
+
+  // The next 5000 are the same as if it had never stopped.
+  var resumed = noise.Stream.resume(sensor.save())
+  readings.append(resumed.next(5000))
+
+  fitted = noise.fit(readings)
+  Console.print("order {fitted.order()}, off by at most {fitted.correlations.largest_gap.to_fixed(3)}")
+
+  var imitation = noise.Stream([fitted.part], seed: 8, mean: fitted.mean)
+  Console.print("{imitation.next(3)}")
+}
+```
+
+## Parts
+| Part | What it is |
+|-|-|
+| `white(size)` | Noise with no memory. `size` is its standard deviation. |
+| `pink(size, octaves = 16)` | The same power in each octave, counted down from half the sample rate, for 1 to 40 octaves. Below those its spectrum levels off. `size` is its standard deviation. |
+| `autoregression(shock, coefficients)` | `x[t] = coefficients[0] * x[t-1] + coefficients[1] * x[t-2] + … + shock * draw`. It fails with `:unstable` unless a disturbance fades, by more than one part in a billion a step. |
+| `drift(shock, coefficients = [1.0])` | The same, but any finite coefficients are allowed, and the default is a random walk. Unstable ones start from a past of zeros. Stable ones, such as `[0.999]`, start settled. |
+
+## Making values
+| Call | What it does |
+|-|-|
+| `Stream(parts, seed, mean = 0.0)` | Adds up the parts and the mean, using `random.new(seed).normal()` for its random numbers. |
+| `stream.next(count)` | Returns the next `count` values. |
+| `Shaper(parts, mean = 0.0)` | The same, from your own random numbers, called draws. They should be independent, with a mean of 0 and a variance of 1. |
+| `shaper.shape(draws)` | Takes any number of draws, and returns the values that they complete. |
+| `shaper.draws_needed(count)` | Says how many draws the next `count` values take. It's one for each part and value, and a few more at the start. |
+| `save()`, `Stream.resume(saved)`, `Shaper.resume(saved)` | Turn either one into bytes and back. A damaged save fails with `:bad_save`. |
+
+Every failure is a `noise.Problem`. If a chunk would reach a value that's too large for an F64, as a drift that blows up will, the call fails with `:overflow` and changes nothing.
+
+A sum of all four kinds takes about 30 ns a value in chunks of 1000, or 125 ns one at a time. A later version of Stet may change the last digits of `normal()`, and so of a Stream. A Shaper doesn't use it.
+
+## Fitting
+`fit(recording, max_order = none, score = :bic, last_lag = none)` solves the Yule-Walker equations for each order up to `max_order`, which for n values is `10 * log10(n)` by default. It keeps the order with the lowest score, and the shortest of those that tie. The score is
+
+    n * ln(the share of the variance that the order leaves unexplained) + penalty * order
+
+where the penalty is `ln(n)` for `:bic`, and 2 for `:aic`.
+
+| In the result | What it is |
+|-|-|
+| `part`, `mean` | Give these to a Stream or a Shaper, for noise with the recording's mean and variance. |
+| `order()`, `coefficients`, `shock` | The autoregression that was chosen. |
+| `scores` | The score of each order, from 0 up. |
+| `correlations.recorded`, `correlations.fitted` | The correlations of the recording and of the fit, at lags 0 to `last_lag`. By default that's at least twice `max_order`, if the recording is long enough. |
+| `correlations.largest_gap`, `correlations.rms_gap` | How far apart those are. They agree up to the fit's order by construction, so it's the later lags that count. |
+
+A fit is always stable, so remove a trend first if you don't want it imitated as slow wandering. Ten million values take about a second to fit.
+
+## What's proved
+- Cutting a shaper's draws or a stream's count into chunks changes neither the values nor the state that it ends in. For a stream, that assumes that each step returns.
+- Every value that's returned is finite. A chunk fails just when one of its draws or values isn't, and then it changes nothing.
+- `next(count)` returns `count` values.
+- A saved shaper resumes exactly as it was. For a stream, which adds the generator's state, that's only tested.
+- No score in a fit's `scores` is lower than its order's, and no shorter order's is equal. Working out the scores is only tested.
+
+## What's only tested
+- Autoregression and drift follow their formula.
+- The stable parts' first values have the same covariances as later ones. These are worked out from each draw's effect, so they don't depend on sampling.
+- Unstable coefficients are refused, on polynomials whose roots are known.
+- Pink noise's octaves have the same power to within 2%, measured on 8 octaves. For every count of octaves, the filter's spectrum is within 3% of 1/f.
+- A fit's coefficients, scores and correlations agree with a slow textbook version, and with the noise that the fit makes.
+- A damaged save is refused.
