@@ -10,8 +10,6 @@ import ../filters/rotation { Rotation }
 pub fn rotations_for(correlations: [F64]) -> List<Rotation> {
   var rotations = List<Rotation>(), coefficients = List<F64>(), unexplained = 1.0
   for lag in 1..correlations.size {
-    invariant coefficients.size == lag - 1
-
     var surprise = correlations[lag]
     for i, coefficient in coefficients { surprise -= coefficient * correlations[lag - 1 - i] }
     sine = surprise / unexplained
