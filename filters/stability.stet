@@ -13,8 +13,16 @@ const one = Wide { high: 1.0 }
 // Returns the rotations of the autoregression's lattice, or none if it isn't stable. Their sines
 // are its partial correlations, from lag 1 up.
 pub fn rotations_if_stable(coefficients: [F64]) -> List<Rotation>? {
+  claim if result is some(rotations) { passes_at_every_lag(rotations, coefficients.size) }
+
   _ = try step_down(with_slower_decay(coefficients))
   step_down(coefficients.map(high => Wide { high }))
+}
+
+// A cosine is the square root of 1 - sine², so only a partial correlation between -1 and 1 has a
+// positive one.
+spec fn passes_at_every_lag(rotations: [Rotation], order: Int) -> Bool {
+  rotations.size == order and every rotation in rotations { rotation.cosine > 0.0 }
 }
 
 // Divides each root by 1 - least_decay.
@@ -32,6 +40,8 @@ fn with_slower_decay(coefficients: [F64]) -> List<Wide> {
 // The Schur-Cohn test, which runs Levinson's recursion backward. Each step divides by a number that
 // can be tiny, so in plain F64s it misjudges smooth signals, whose roots crowd together.
 fn step_down(take coefficients: List<Wide>) -> List<Rotation>? {
+  claim if result is some(rotations) { passes_at_every_lag(rotations, coefficients.size) }
+
   var rest = coefficients, rotations = List<Rotation>()
   for order in reverse 0..rest.size {
     sine = rest[order]

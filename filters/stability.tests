@@ -58,6 +58,10 @@ test "it's stable just when all of its roots are inside the unit circle" (all_ro
     are_inside = are_inside and radius_squared < 64
     expect is_stable(coefficients) == are_inside
   }
+
+  // These add 60 more roots, which are all inside or all outside.
+  expect is_stable(combined(coefficients, List.filled(59, 0.0) + [0.5])) == are_inside
+  expect not is_stable(combined(coefficients, List.filled(59, 0.0) + [1.125]))
 }
 
 test "roots that crowd near the edge are judged rightly" {

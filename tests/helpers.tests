@@ -1,3 +1,4 @@
+import math
 import noise { Part, Shaper, autoregression, drift, pink, white }
 import random
 
@@ -40,3 +41,19 @@ pub fn draw_weights(parts: [Part], count: Size) -> List<List<F64>> {
 
   weights
 }
+
+// Each value leans only on the one that came `period` before it.
+pub fn seasonal(period: Int, coefficient: F64) -> List<F64> {
+  List.filled(period - 1, 0.0) + [coefficient]
+}
+
+// Returns `order` positive coefficients that add up to `sum`. They're stable just when it's
+// under 1.
+pub fn adding_up_to(sum: F64, order: Size, seed: Int) -> List<F64> {
+  var generator = random.new(seed)
+  weights = List.filled_by(order, _ => 0.1 + generator.float())
+  weights.map(weight => sum * weight / math.sum(weights))
+}
+
+// A fit of ten million values tries orders up to 70.
+pub type Order = Int where 1 <= it <= 80
