@@ -41,8 +41,20 @@ pub fn Lattice.feed(edit self, draw: F64) -> F64? {
 }
 
 fn Lattice.step(edit self, draw: F64) -> F64 {
+  // The draw passes through every rotation, and what each one passes back goes in the next cell.
+  claim identical(result, (old self).forward_from(0, draw))
+  claim @memory.size == old @memory.size
+  claim if not @memory.is_empty() { identical(@memory[0], result) }
+  claim every i in 1..@memory.size { identical(@memory[i], (old self).backward_from(i - 1, draw)) }
+
   var value = draw
   for i in reverse 0..@memory.size {
+    invariant identical(value, (old self).forward_from(i, draw))
+    invariant every j in 0..i { identical(@memory[j], old @memory[j]) }
+    invariant every j in i + 1..@memory.size {
+      identical(@memory[j], (old self).backward_from(j - 1, draw))
+    }
+
     (forward, backward) = @rotations[i].apply(value, @memory[i])
     if i + 1 < @memory.size { @memory[i + 1] = backward }
     value = forward
@@ -50,4 +62,17 @@ fn Lattice.step(edit self, draw: F64) -> F64 {
 
   if not @memory.is_empty() { @memory[0] = value }
   value
+}
+
+spec fn Lattice.forward_from(self, stage: Int, draw: F64) -> F64 {
+  decreases @memory.size - stage
+
+  if not (0 <= stage < @memory.size) { return draw }
+  @rotations[stage].apply(@forward_from(stage + 1, draw), @memory[stage]).0
+}
+
+spec fn Lattice.backward_from(self, stage: Int, draw: F64) -> F64 {
+  require 0 <= stage < @memory.size
+
+  @rotations[stage].apply(@forward_from(stage + 1, draw), @memory[stage]).1
 }

@@ -1,6 +1,6 @@
 import math
 import noise { Shaper, Stream, autoregression, white }
-import ./helpers { draw_weights, normal_draws }
+import ./helpers { Order, adding_up_to, draw_weights, normal_draws, seasonal }
 
 // Their magnitudes add up to less than 1, so they're stable.
 type Hundredths = Int where -16 <= it <= 16
@@ -22,16 +22,16 @@ fn shocks_in(values: [F64], coefficients: [F64]) -> List<F64> {
 
 fn expect_definition(coefficients: [F64], seed: Int) {
   var shaper = Shaper([autoregression(0.5, coefficients)])
-  draws = normal_draws(shaper.draws_needed(100), seed)
+  draws = normal_draws(shaper.draws_needed(coefficients.size + 100), seed)
   shocks = shocks_in(shaper.shape(draws), coefficients)
-  expect shocks.size == 100 - coefficients.size
+  expect shocks.size == 100
   for i, draw in draws.last_items(shocks.size) { expect shocks[i].is_near(0.5 * draw, 1e-10) }
 }
 
 fn expect_settled(coefficients: [F64]) {
-  weights = draw_weights([autoregression(0.5, coefficients), white(0.1)], 20)
+  weights = draw_weights([autoregression(0.5, coefficients), white(0.1)], coefficients.size + 20)
   variance = math.dot(weights[0], weights[0])
-  for lag in 0..10 {
+  for lag in 0..coefficients.size + 10 {
     at_start = math.dot(weights[0], weights[lag])
     for t in 1..10 {
       expect math.dot(weights[t], weights[t + lag]).is_near(at_start, 1e-12 * variance)
@@ -53,6 +53,27 @@ test "both hold near the edge of stability" {
   coefficients = lively[each(0..4)]
   expect_definition(coefficients, 1)
   expect_settled(coefficients)
+}
+
+test "a long autoregression follows its formula" (order: Order, seed: Int) {
+  expect_definition(adding_up_to(0.99, order, seed), seed)
+}
+
+test "a long autoregression starts settled" {
+  expect_settled(adding_up_to(0.99, each(25, 56, 80), seed: 1))
+}
+
+test "a long season has its textbook covariances from the first value" {
+  period = each(24, 168)
+  expect_definition(seasonal(period, 0.8), 1)
+
+  // The variance is 0.6² / (1 - 0.8²), which is 1.
+  weights = draw_weights([autoregression(0.6, seasonal(period, 0.8))], 2 * period + 1)
+  for t in 0..=period {
+    expect math.dot(weights[t], weights[t]).is_near(1.0, 1e-12)
+    expect math.dot(weights[t], weights[t + 1]).is_near(0.0, 1e-12)
+    expect math.dot(weights[t], weights[t + period]).is_near(0.8, 1e-12)
+  }
 }
 
 test "over many seeds, the first value has the textbook variance" {
