@@ -9,15 +9,36 @@ pub type Recurrence { coefficients: List<F64>, past: List<F64> }
 pub Recurrence is Bytes
 
 pub fn Recurrence.new(coefficients: [F64]) -> Recurrence {
+  claim identical(result.coefficients, coefficients)
+  claim every value in result.past { value == 0.0 }
+
   Recurrence { coefficients, past: List.filled(coefficients.size, 0.0) }
 }
 
 pub fn Recurrence.step(edit self, shock: F64) -> F64 {
+  claim identical(result, weighted_sum(shock, old @coefficients, old @past))
+
+  // The past is always the latest values, in order.
+  claim identical(@past, ([result] + old @past)[..old @past.size])
+  claim identical(@coefficients, old @coefficients)
+
   var value = shock
   for i in reverse 0..@past.size {
+    invariant identical(value, weighted_sum(shock, @coefficients[i..], (old @past)[i..]))
+    invariant every j in 0..i { identical(@past[j], old @past[j]) }
+    invariant every j in i..@past.size {
+      identical(@past[j], if j == 0 { value } else { old @past[j - 1] })
+    }
+
     value += @coefficients[i] * @past[i]
     @past[i] = if i == 0 { value } else { @past[i - 1] }
   }
 
   value
+}
+
+// The shock, plus each coefficient times its own earlier value. They're added from the oldest.
+spec fn weighted_sum(shock: F64, coefficients: [F64], past: [F64]) -> F64 {
+  if coefficients.is_empty() or past.is_empty() { return shock }
+  weighted_sum(shock, coefficients[1..], past[1..]) + coefficients[0] * past[0]
 }

@@ -1,5 +1,5 @@
 import noise { Shaper, Stream, autoregression, drift }
-import ./helpers { bits }
+import ./helpers { Order, adding_up_to, bits, normal_draws, seasonal }
 
 test "by default, drift is a random walk from the mean" {
   var shaper = Shaper([drift(0.5)], mean: 10.0)
@@ -10,6 +10,25 @@ test "drift takes the coefficients that an autoregression refuses" {
   expect autoregression(1.0, [2.0, 0.0, 1.0]) fails :unstable
   var shaper = Shaper([drift(1.0, [2.0, 0.0, 1.0])])
   expect shaper.shape([1.0, 0.0, 0.0, 0.0, 100.0]) == [1.0, 2.0, 4.0, 9.0, 120.0]
+}
+
+test "a drift of any length follows its formula, from a past of zeros" (order: Order, seed: Int) {
+  coefficients = adding_up_to(1.01, order, seed)
+  draws = normal_draws(3 * order, seed)
+  var shaper = Shaper([drift(0.5, coefficients)])
+  values = shaper.shape(draws)
+  expect values.size == draws.size
+  for t, draw in draws {
+    var expected = 0.5 * draw
+    for lag in 1..=min(order, t) { expected += coefficients[lag - 1] * values[t - lag] }
+    expect values[t].is_near(expected, 1e-12)
+  }
+}
+
+test "a daily drift in hourly data echoes a shock at the same hour each day" {
+  var shaper = Shaper([drift(1.0, seasonal(24, 1.5))])
+  quiet = List.filled(23, 0.0)
+  expect shaper.shape([1.0] + List.filled(48, 0.0)) == [1.0] + quiet + [1.5] + quiet + [2.25]
 }
 
 test "a drift with stable coefficients starts settled" (seed: Int) {
