@@ -1,9 +1,9 @@
 import math
-import noise { Part, Shaper, autoregression, drift, pink, white }
+import noise { Part, Shaper, autoregression, drift, fit, pink, white }
 import random
 
 // A few of each kind of part, for generated tests to mix.
-pub type Kind = white | silent | pink | smooth | ringing | walk | trend
+pub type Kind = white | silent | pink | smooth | ringing | walk | trend | weekly | fitted
 
 pub type Kinds = List<Kind> where 1 <= it.size <= 5
 
@@ -16,7 +16,15 @@ pub fn parts_of(kinds: [Kind]) -> List<Part> {
     :ringing => autoregression(0.7, [1.2, -0.9, 0.1])
     :walk => drift(0.01)
     :trend => drift(0.001, [2.0, -1.0])
+    :weekly => drift(0.01, seasonal(7, 1.0))
+    :fitted => fit(hourly_readings(15)).part
   })
+}
+
+// A noisy daily sawtooth, which takes an order of at least 24 to fit.
+pub fn hourly_readings(days: Size) -> List<F64> {
+  draws = normal_draws(24 * days, seed: 1)
+  List.filled_by(draws.size, hour => F64(hour % 24) / 24.0 + 0.02 * draws[hour])
 }
 
 pub fn normal_draws(count: Size, seed: Int) -> List<F64> {
