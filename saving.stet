@@ -5,10 +5,14 @@ part of noise
 
 import bytes { Bytes }
 import crc
+import random
 
 Part is Bytes
 Shaper is Bytes
-Stream is Bytes
+
+// A Stream as it's saved. A `random.Rng` is written as these same four words, but a type that holds
+// one can't be proved to read back.
+data SavedStream is Bytes { shaper: Shaper, generator: (u64, u64, u64, u64) }
 
 // Returns all that's needed to carry on from here, including the parts.
 pub fn Shaper.save(self) -> List<u8> { with_checksum(bytes.encode(self)) }
@@ -18,10 +22,14 @@ pub fn Shaper.resume(saved: [u8]) -> Shaper fails Problem {
 }
 
 // Returns all that's needed to carry on from here, including the parts and the generator.
-pub fn Stream.save(self) -> List<u8> { with_checksum(bytes.encode(self)) }
+pub fn Stream.save(self) -> List<u8> {
+  with_checksum(bytes.encode(SavedStream { shaper: @shaper, generator: @generator.stand_in() }))
+}
 
 pub fn Stream.resume(saved: [u8]) -> Stream fails Problem {
-  bytes.try_decode<Stream>(without_checksum(saved)) else fail :bad_save
+  SavedStream { shaper, generator } =
+    bytes.try_decode<SavedStream>(without_checksum(saved)) else fail :bad_save
+  Stream { shaper, generator: random.Rng.from_stand_in(generator) else fail :bad_save }
 }
 
 fn with_checksum(take contents: List<u8>) -> List<u8> {
@@ -39,4 +47,13 @@ fn without_checksum(saved: [u8]) -> [u8] fails Problem {
 
 pub proof fn a_shaper_resumes_as_it_was(shaper: Shaper) {
   claim identical(Shaper.resume(shaper.save()), shaper)
+}
+
+// `random` says that no seed leads to a state of all zeros, but doesn't claim it.
+pub proof fn a_stream_resumes_as_it_was(stream: Stream) {
+  claim if stream.generator.stand_in() == (0, 0, 0, 0) {
+    Stream.resume(stream.save()) fails :bad_save
+  } else {
+    identical(Stream.resume(stream.save()), stream)
+  }
 }
