@@ -38,7 +38,7 @@ fn main() {
 | `stream.next(count)` | Returns the next `count` values. |
 | `Shaper(parts, mean = 0.0)` | The same, from your own random numbers, called draws. They should be independent, with a mean of 0 and a variance of 1. |
 | `shaper.shape(draws)` | Takes any number of draws, and returns the values that they complete. |
-| `shaper.draws_needed(count)` | Says how many draws the next `count` values take. It's one for each part and value, and a few more at the start. |
+| `shaper.draws_needed(count)` | Says how many draws the next `count` values take. It's one for each part and value, and a few more at the start. It fails with `:too_many_draws` if that's too large for an Int. |
 | `save()`, `Stream.resume(saved)`, `Shaper.resume(saved)` | Turn either one into bytes and back. A damaged save fails with `:bad_save`. |
 
 Every failure is a `noise.Problem`. If a chunk would reach a value that's too large for an F64, as a drift that blows up will, the call fails with `:overflow` and changes nothing.

@@ -17,6 +17,7 @@ pub type Problem =
   | bad_save
   | too_short
   | constant
+  | too_many_draws
 
 Problem is Shown {
   fn text(self) -> Text {
@@ -31,6 +32,7 @@ Problem is Shown {
       :bad_save => "the save is damaged, or is of something else"
       :too_short => "a recording needs at least 2 values, and more than `last_lag`"
       :constant => "the recording never varies, so it has no correlations"
+      :too_many_draws => "that many values take more draws than an Int can count"
     }
   }
 }

@@ -21,10 +21,12 @@ pub fn Shaper.new(parts: [Part], mean: F64 = 0.0) -> Shaper fails Problem {
 }
 
 // Returns how many more draws it takes to get the next `count` values. A value takes one for each
-// part, and the first takes more, to settle the stable parts.
-pub fn Shaper.draws_needed(self, count: Size) -> Int {
+// part, and the first takes more, to settle the stable parts. It fails with :too_many_draws if
+// the answer is too large for an Int.
+pub fn Shaper.draws_needed(self, count: Size) -> Int fails Problem {
   if count == 0 { return 0 }
-  @parts.sum(part => part.draws_to_settle()) + count * @parts.size - @turn
+  settling = @parts.sum(part => part.draws_to_settle())
+  Int.of(i128(count) * @parts.size + settling - @turn) else fail :too_many_draws
 }
 
 // Uses all of the draws, and returns the values that they complete. If it fails, it uses none.

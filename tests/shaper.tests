@@ -1,4 +1,4 @@
-import noise { Shaper, white }
+import noise { Shaper, autoregression, white }
 
 test "a value is the mean, plus one draw for each part" {
   var shaper = Shaper([white(2.0), white(10.0)], mean: 100.0)
@@ -11,6 +11,19 @@ test "a chunk may end in the middle of a value" {
   expect shaper.shape([1.0, 2.0]).is_empty()
   expect shaper.draws_needed(0) == 0 and shaper.draws_needed(2) == 4
   expect shaper.shape([3.0, 4.0]) == [321.0]
+}
+
+test "a count of draws that's too large for an Int is refused" {
+  expect Shaper(List.filled(200, white(1.0))).draws_needed(1 << 56) fails :too_many_draws
+
+  // These take 2^63 draws, and one more to settle.
+  var shaper = Shaper(List.filled(127, white(1.0)) + [autoregression(1.0, [0.5])])
+  for _ in 0..2 {
+    expect shaper.draws_needed(1 << 56) fails :too_many_draws
+    _ = shaper.shape([0.0])
+  }
+
+  expect shaper.draws_needed(1 << 56) == Int.max_value()
 }
 
 test "a size has to be finite, and can't be negative" {
