@@ -3,7 +3,7 @@
 
 pub module
 
-part parts, shaper, stream, chunking, saving, fitting
+part parts, shaper, stream, chunking, counting, saving, fitting
 
 // Why a part, a stream or a call was refused.
 pub type Problem =

@@ -64,6 +64,9 @@ fn Part.draws_to_settle(self) -> Size {
 
 // Takes one draw, and returns the part's next value, or none if the draw went to settle it.
 fn Part.feed(edit self, draw: F64) -> F64? {
+  claim (result is none) == ((old self).draws_to_settle() > 0)
+  claim @draws_to_settle() == max((old self).draws_to_settle() - 1, 0)
+
   match edit @filter {
     :white => @scale * draw
     :pink(chain) => @scale * try chain.feed(draw)

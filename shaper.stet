@@ -13,6 +13,8 @@ pub type Shaper {
   turn: Size,  // The part that gets the next draw.
   total: F64,  // What the parts before it have added to the value that's under way.
 } where turn < parts.size
+  // A part keeps the turn until it has settled.
+  claim every i in 0..@turn { @parts[i].draws_to_settle() == 0 }
 
 pub fn Shaper.new(parts: [Part], mean: F64 = 0.0) -> Shaper fails Problem {
   if parts.is_empty() { fail :no_parts }
@@ -24,9 +26,26 @@ pub fn Shaper.new(parts: [Part], mean: F64 = 0.0) -> Shaper fails Problem {
 // part, and the first takes more, to settle the stable parts. It fails with :too_many_draws if
 // the answer is too large for an Int.
 pub fn Shaper.draws_needed(self, count: Size) -> Int fails Problem {
+  spec needed = if count == 0 { 0 } else { @draws_for(count) }
+  claim if needed <= Int.max_value() {
+    succeeds and result == needed
+  } else {
+    fails :too_many_draws
+  }
+
+  claim never panics
+
   if count == 0 { return 0 }
-  settling = @parts.sum(part => part.draws_to_settle())
-  Int.of(i128(count) * @parts.size + settling - @turn) else fail :too_many_draws
+  var draws = i128(count) * @parts.size - @turn
+  for at, part in @parts {
+    invariant draws
+      == count * @parts.size - @turn + @parts[..at].sum(earlier => earlier.draws_to_settle())
+    invariant draws <= (@parts.size + at) * (1 << 56)
+
+    draws += part.draws_to_settle()
+  }
+
+  Int.of(draws) else fail :too_many_draws
 }
 
 // Uses all of the draws, and returns the values that they complete. If it fails, it uses none.
@@ -56,6 +75,10 @@ pub fn Shaper.shape(edit self, draws: [F64]) -> List<F64> fails Problem {
 
 // Takes one draw, and returns the value that it completes, if any.
 fn Shaper.feed(edit self, draw: F64) -> F64? {
+  claim @parts.size == old @parts.size
+  claim (result is none) == ((old self).draws_for(1) > 1)
+  claim @draws_for(1) == (old self).draws_for(if result is none { 1 } else { 2 }) - 1
+
   value = try @parts[@turn].feed(draw)
   total = @total + value
   if @turn + 1 < @parts.size {

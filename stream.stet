@@ -38,7 +38,12 @@ pub fn Stream.next(edit self, count: Size) -> List<F64> fails Problem {
 }
 
 fn Stream.step(edit self) -> F64 {
+  claim never panics
+  claim terminates
+
   loop {
+    decreases @shaper.draws_for(1)
+
     if @shaper.feed(@generator.normal()) is some(value) { return value }
   }
 }

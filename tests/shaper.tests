@@ -1,4 +1,5 @@
 import noise { Shaper, autoregression, white }
+import ./helpers { Kinds, normal_draws, parts_of }
 
 test "a value is the mean, plus one draw for each part" {
   var shaper = Shaper([white(2.0), white(10.0)], mean: 100.0)
@@ -11,6 +12,18 @@ test "a chunk may end in the middle of a value" {
   expect shaper.shape([1.0, 2.0]).is_empty()
   expect shaper.draws_needed(0) == 0 and shaper.draws_needed(2) == 4
   expect shaper.shape([3.0, 4.0]) == [321.0]
+}
+
+test "from any point, the last draw that's needed completes the last value" (
+  kinds: Kinds,
+  used: u8,
+  earlier: u8,
+) {
+  var shaper = Shaper(parts_of(kinds))
+  _ = shaper.shape(normal_draws(used, seed: 1))
+  needed = shaper.draws_needed(Int(earlier) + 1)
+  expect shaper.shape(normal_draws(needed - 1, seed: 2)).size == earlier
+  expect shaper.shape([0.5]).size == 1
 }
 
 test "a count of draws that's too large for an Int is refused" {
