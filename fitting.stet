@@ -56,6 +56,21 @@ pub fn fit(
 ) -> Fit fails Problem {
   claim if succeeds { is_best(result.order(), result.scores) }
 
+  // The fitted correlations are those of the very filter that the fit hands out.
+  claim if succeeds {
+    result.part.filter is :stable(filter)
+      and filter.draws_to_settle() == result.order()
+      and identical(
+        result.correlations.fitted,
+        filter.correlations(result.correlations.recorded.size - 1),
+      )
+  }
+
+  spec is_usable = are_finite(recording)
+    and recording.size > (last_lag else 1)
+    and recording.any(value => value != recording[0])
+  claim is_usable == (succeeds or fails :overflow)
+
   check_finite(recording)
   if recording.size <= (last_lag else 1) { fail :too_short }
   centered = Centered.of(recording) else fail :constant

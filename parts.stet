@@ -29,6 +29,15 @@ pub fn pink(size: F64, octaves: Int = 16) -> Part fails Problem {
 // and so on, plus a fresh random number whose standard deviation is `shock`. It fails with
 // :unstable if the values would have no long-run state.
 pub fn autoregression(shock: F64, coefficients: [F64]) -> Part fails Problem {
+  claim if succeeds {
+    stability.rotations_if_stable(coefficients) is not none and result.filter is :stable(_)
+  }
+
+  claim (fails :unstable)
+    == (is_size(shock)
+      and are_finite(coefficients)
+      and stability.rotations_if_stable(coefficients) is none)
+
   check_size(shock)
   check_finite(coefficients)
   rotations = stability.rotations_if_stable(coefficients) else fail :unstable
@@ -38,6 +47,10 @@ pub fn autoregression(shock: F64, coefficients: [F64]) -> Part fails Problem {
 // An autoregression that's allowed to wander off or blow up, and by default a random walk. It
 // starts from a past of zeros, unless its coefficients are stable, in which case it starts settled.
 pub fn drift(shock: F64, coefficients: [F64] = [1.0]) -> Part fails Problem {
+  // Declaring drift lifts that one refusal, and changes nothing else.
+  claim if autoregression(shock, coefficients) returns part { succeeds and identical(result, part) }
+  claim if autoregression(shock, coefficients) fails problem { succeeds == (problem is :unstable) }
+
   autoregression(shock, coefficients) catch :unstable {
     Part { scale: shock, filter: :drifting(Recurrence(coefficients)) }
   }
@@ -48,6 +61,8 @@ fn stable_part(shock: F64, take lattice: Lattice) -> Part fails Problem {
   if not scale.is_finite() { fail :overflow }
   Part { scale, filter: :stable(lattice) }
 }
+
+spec fn is_size(size: F64) -> Bool { size.is_finite() and size >= 0.0 }
 
 fn check_size(size: F64) fails Problem {
   if not size.is_finite() or size < 0.0 { fail :bad_size }
