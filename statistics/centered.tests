@@ -20,3 +20,9 @@ test "noise in the last bit of a large mean is still measured" {
   ramp = centered(List.filled_by(4, i => 1.0 + F64(i) * F64.epsilon()))
   expect ramp.correlations(3) == [1.0, 0.25, -0.3, -0.45]
 }
+
+test "a mean that dwarfs the noise is right to the last bit" {
+  mean = each(0.1, 0.7, 21.3)
+  recording = List.filled_by(3000, i => F64.from_bits(mean.bits() - 1 + u64(i % 3)))
+  expect centered(recording).mean == mean
+}

@@ -1,22 +1,17 @@
 import math
-import noise { Stream, autoregression, fit, pink, white }
-import ./helpers { Kinds, draw_weights, parts_of }
+import noise { Lag, Stream, autoregression, fit, pink, white }
+import ./helpers { Kinds, draw_weights, hourly_readings, parts_of }
 import ./plain_fit { plain_covariance }
 
-test "the report is of the recording, and of the noise that the fit makes" (
-  kinds: Kinds,
-  seed: Int,
-) {
-  var source = Stream(parts_of(kinds) + [white(0.05)], seed)
-  recording = source.next(200)
-  fitted = fit(recording, max_order: 8, last_lag: 12)
+fn expect_true_report(recording: [F64], max_order: Size, last_lag: Lag) {
+  fitted = fit(recording, max_order, last_lag: last_lag)
   report = fitted.correlations
-  expect report.recorded.size == 13 and report.fitted.size == 13
+  expect report.recorded.size == last_lag + 1 and report.fitted.size == last_lag + 1
 
   variance = plain_covariance(recording, 0)
-  weights = draw_weights([fitted.part], 13)
+  weights = draw_weights([fitted.part], last_lag + 1)
   var largest = 0.0, squares = 0.0
-  for lag in 0..=12 {
+  for lag in 0..=last_lag {
     recorded = plain_covariance(recording, lag) / variance
     made = math.dot(weights[0], weights[lag]) / variance
     expect report.recorded[lag].is_near(recorded, 1e-10)
@@ -27,7 +22,19 @@ test "the report is of the recording, and of the noise that the fit makes" (
   }
 
   expect report.largest_gap.is_near(largest, 1e-10)
-  expect report.rms_gap.is_near((squares / 12.0).sqrt(), 1e-10)
+  expect report.rms_gap.is_near((squares / F64(last_lag)).sqrt(), 1e-10)
+}
+
+test "the report is of the recording, and of the noise that the fit makes" (
+  kinds: Kinds,
+  seed: Int,
+) {
+  var source = Stream(parts_of(kinds) + [white(0.05)], seed)
+  expect_true_report(source.next(200), max_order: 8, last_lag: 12)
+}
+
+test "so is the report of a long fit, far past its order" {
+  expect_true_report(hourly_readings(100), max_order: 60, last_lag: 150)
 }
 
 test "the gaps tell a good fit from a poor one" {

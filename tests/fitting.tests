@@ -1,15 +1,13 @@
 import noise { Score, Stream, autoregression, fit, white }
-import ./helpers { Kinds, parts_of }
+import ./helpers { Kinds, hourly_readings, parts_of }
 import ./plain_fit { plain_fit }
 
-test "it agrees with the textbook formulas" (kinds: Kinds, seed: Int, extra: u8, score: Score) {
-  var stream = Stream(parts_of(kinds) + [white(0.05)], seed, mean: 7.0)
-  recording = stream.next(7 + Int(extra))
+fn expect_textbook_fit(recording: [F64], max_order: Size, score: Score) {
   count = F64(recording.size)
-  fitted = fit(recording, max_order: 6, score: score)
-  plain = List.filled_by(7, order => plain_fit(recording, order))
+  fitted = fit(recording, max_order, score)
+  plain = List.filled_by(max_order + 1, order => plain_fit(recording, order))
 
-  expect fitted.scores.size == 7
+  expect fitted.scores.size == max_order + 1
   for order, candidate in plain {
     penalty = F64(order) * if score is :bic { count.ln() } else { 2.0 }
     expected = count * (candidate.shock / plain[0].shock).powi(2).ln() + penalty
@@ -22,6 +20,28 @@ test "it agrees with the textbook formulas" (kinds: Kinds, seed: Int, extra: u8,
   for i, coefficient in chosen.coefficients {
     expect fitted.coefficients[i].is_near(coefficient, 1e-9)
   }
+}
+
+test "it agrees with the textbook formulas" (kinds: Kinds, seed: Int, extra: u8, score: Score) {
+  var stream = Stream(parts_of(kinds) + [white(0.05)], seed, mean: 7.0)
+  expect_textbook_fit(stream.next(7 + Int(extra)), max_order: 6, score: score)
+}
+
+test "a long fit agrees with them too" {
+  recording = hourly_readings(100)
+  score = each(Score.all)
+  expect fit(recording, max_order: 60, score: score).order() >= 48
+  expect_textbook_fit(recording, max_order: 60, score: score)
+}
+
+test "a recording that hardly changes from one value to the next is still fitted" {
+  ramp = List.filled_by(100_000, i => F64(i))
+  expect fit(ramp, max_order: 2).coefficients[0] > 0.9999
+}
+
+test "the score is BIC by default" {
+  recording = hourly_readings(5)
+  expect fit(recording).scores == fit(recording, score: :bic).scores
 }
 
 const sources: List<List<F64>> = [[], [0.9], [1.5, -0.7], [0.0, 0.0, 0.0, 0.5]]
@@ -50,6 +70,8 @@ test "the orders that it tries" {
   expect fit(ramp, max_order: 0).scores == [0.0]
   expect fit(ramp, max_order: 5000).scores.size == 100
   expect fit(ramp[..2]).scores.size == 2
+  expect fit(ramp[..99]).scores.size == 20
+  expect fit(hourly_readings(1000)).scores.size == 44
 }
 
 test "a recording that's too short, constant or not finite is refused" {
