@@ -76,6 +76,12 @@ test "a long season has its textbook covariances from the first value" {
   }
 }
 
+test "just inside the edge, the first value's variance keeps its digits" {
+  coefficient = each(0.999999998, -0.999999998)
+  first = draw_weights([autoregression(1.0, [coefficient])], 1)[0]
+  expect (math.dot(first, first) * (1.0 - coefficient) * (1.0 + coefficient)).is_near(1.0, 1e-12)
+}
+
 test "over many seeds, the first value has the textbook variance" {
   part = autoregression(1.0, [0.98])
   var total = 0.0

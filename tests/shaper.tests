@@ -1,9 +1,27 @@
 import noise { Shaper, autoregression, white }
-import ./helpers { Kinds, normal_draws, parts_of }
+import ./helpers { Kind, Kinds, normal_draws, parts_of }
 
 test "a value is the mean, plus one draw for each part" {
   var shaper = Shaper([white(2.0), white(10.0)], mean: 100.0)
   expect shaper.shape([1.0, -1.0, 0.5, 2.0]) == [92.0, 121.0]
+}
+
+test "a mix is the sum of its parts, each run alone on its own draws" (kinds: Kinds, seed: Int) {
+  parts = parts_of(kinds) + parts_of(Kind.all)
+  var mix = Shaper(parts, mean: 3.0), alone = parts.map(part => Shaper([part])), used = 0
+  draws = normal_draws(mix.draws_needed(30), seed)
+  for value in mix.shape(draws) {
+    var total = 0.0
+    for edit shaper in alone {
+      needed = shaper.draws_needed(1)
+      total += shaper.shape(draws[used..used + needed])[0]
+      used += needed
+    }
+
+    expect value == 3.0 + total
+  }
+
+  expect used == draws.size
 }
 
 test "a chunk may end in the middle of a value" {
@@ -55,4 +73,13 @@ test "a chunk that's refused changes nothing" {
   expect shaper.shape([5.0, 5.0, F64.nan()]) fails :not_finite(2)
   expect shaper.shape([5.0, 5.0, 1e308]) fails :overflow
   expect shaper.shape([2.0]) == [21.0]
+}
+
+test "a value that overflows is reported by the chunk that completes it" {
+  var shaper = Shaper([white(1e308), white(1.0)])
+  expect shaper.shape([5.0]).is_empty()
+  expect shaper.shape([0.0]) fails :overflow
+
+  var resumed = Shaper.resume(shaper.save())
+  expect resumed.shape([0.0]) fails :overflow
 }
