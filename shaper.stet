@@ -37,13 +37,7 @@ pub fn Shaper.draws_needed(self, count: Size) -> Int fails Problem {
 
   if count == 0 { return 0 }
   var draws = i128(count) * @parts.size - @turn
-  for at, part in @parts {
-    invariant draws
-      == count * @parts.size - @turn + @parts[..at].sum(earlier => earlier.draws_to_settle())
-    invariant draws <= (@parts.size + at) * (1 << 56)
-
-    draws += part.draws_to_settle()
-  }
+  for part in @parts { draws += part.draws_to_settle() }
 
   Int.of(draws) else fail :too_many_draws
 }

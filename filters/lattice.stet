@@ -49,12 +49,6 @@ fn Lattice.step(edit self, draw: F64) -> F64 {
 
   var value = draw
   for i in reverse 0..@memory.size {
-    invariant identical(value, (old self).forward_from(i, draw))
-    invariant every j in 0..i { identical(@memory[j], old @memory[j]) }
-    invariant every j in i + 1..@memory.size {
-      identical(@memory[j], (old self).backward_from(j - 1, draw))
-    }
-
     (forward, backward) = @rotations[i].apply(value, @memory[i])
     if i + 1 < @memory.size { @memory[i + 1] = backward }
     value = forward

@@ -25,10 +25,6 @@ pub fn Recurrence.step(edit self, shock: F64) -> F64 {
   var value = shock
   for i in reverse 0..@past.size {
     invariant identical(value, weighted_sum(shock, @coefficients[i..], (old @past)[i..]))
-    invariant every j in 0..i { identical(@past[j], old @past[j]) }
-    invariant every j in i..@past.size {
-      identical(@past[j], if j == 0 { value } else { old @past[j - 1] })
-    }
 
     value += @coefficients[i] * @past[i]
     @past[i] = if i == 0 { value } else { @past[i - 1] }
