@@ -14,11 +14,13 @@
 5. A fit takes the order with the lowest score, and the shorter one on a tie.
 6. The correlations that a fit reports are those of my recording, and of the noise that the fit makes.
 7. I'm never handed an infinity or a NaN as noise, and a call that fails leaves my stream as it was.
+8. `draws_needed(count)` draws give me just `count` values.
 
 ## Other rules
 - The parts take turns at one sequence of random numbers, so adding or reordering parts changes the values of the others.
 - A size or a shock of 0 is allowed, and gives a silent part. An empty list of parts is refused.
 - A drift that starts from zeros takes its first step before its first value.
+- If a shaper's chunk ends in the middle of a value that has already overflowed, that chunk succeeds. Every chunk that would complete the value then fails.
 - A recording that has fewer than 2 values, never varies or holds a value that isn't finite is refused. So is a `last_lag` that it's too short for.
 - A fit stops trying longer orders once only rounding is left to explain, so `scores` can end before `max_order`.
 - A fit's `part` is always usable, even when its `coefficients` are so near the edge that `autoregression` would refuse them.

@@ -63,16 +63,28 @@ where the penalty is `ln(n)` for `:bic`, and 2 for `:aic`.
 A fit is always stable, so remove a trend first if you don't want it imitated as slow wandering. Ten million values take about a second to fit.
 
 ## What's proved
-- Cutting a shaper's draws or a stream's count into chunks changes neither the values nor the state that it ends in. For a stream, that assumes that each step returns.
-- Every value that's returned is finite. A chunk fails just when one of its draws or values isn't, and then it changes nothing.
-- `next(count)` returns `count` values.
-- A saved shaper resumes exactly as it was. For a stream, which adds the generator's state, that's only tested.
+- Cutting a shaper's draws or a stream's count into chunks changes neither the values nor the state that it ends in.
+- Every value that's returned is finite. A chunk fails just when one of its draws, or of the values that it completes, isn't, and then it changes nothing.
+- Unless it fails, `next(count)` returns `count` values.
+- From any point, `draws_needed(count)` draws complete just `count` values, and any fewer complete fewer. `draws_needed` never panics, and fails just when its answer is too large for an Int.
+- A saved shaper or stream resumes exactly as it was, whatever its parts. The exception is a stream whose generator's state is all zeros, which is refused. Stet's `random` says that no seed leads there, but that isn't proved.
+- Given a good shock and finite coefficients, `autoregression` fails with `:unstable` just when they fail the stability test, and to pass that they have to pass at every lag, however many there are. `drift` lifts that refusal and no other. The test's arithmetic, and so where its edge lies, is only tested.
+- Each step of an unstable drift adds to its shock each coefficient times the value that many steps back, for any number of coefficients. That it's given your coefficients and shock is only tested.
+- Each step of a stable autoregression runs every stage of its filter, and updates all of its memory. That this gives your formula is only tested.
 - No score in a fit's `scores` is lower than its order's, and no shorter order's is equal. Working out the scores is only tested.
+- A fit's `correlations.fitted` are worked out from the same filter that's in its `part`, and that has the fit's order. Working them out is only tested.
+- A recording that's too short, constant or not finite is refused. Any other gets a fit or `:overflow`, and that it gets a fit is only tested.
+
+The proofs don't cover running out of memory, which stops the program if you ask `next` for more values than the machine can hold.
+
+## What's checked at run time
+- `resume` checks a save's checksum, that each filter's memory fits it, and that the parts which have had their turn are settled.
 
 ## What's only tested
-- Autoregression and drift follow their formula.
-- The stable parts' first values have the same covariances as later ones. These are worked out from each draw's effect, so they don't depend on sampling.
-- Unstable coefficients are refused, on polynomials whose roots are known.
-- Pink noise's octaves have the same power to within 2%, measured on 8 octaves. For every count of octaves, the filter's spectrum is within 3% of 1/f.
-- A fit's coefficients, scores and correlations agree with a slow textbook version, and with the noise that the fit makes.
-- A damaged save is refused.
+- Autoregression and drift follow their formula from end to end, with up to 80 coefficients and for long seasons.
+- The stable parts' first values have the same covariances as later ones, up to order 80 and for a season of 168. These are worked out from each draw's effect, so they don't depend on sampling.
+- Unstable coefficients are refused and stable ones accepted: on polynomials whose roots are known, on up to 80 positive coefficients, and on seasons of up to 365. For five kinds of disturbance, the edge is between 0.9999 and 1.0001 parts in a billion.
+- Pink noise's octaves have the same power to within 2%, measured on 8 octaves. For every count of octaves, the filter's worked-out spectrum is within 3% of 1/f and levels off below them, and the running filter matches it in each octave.
+- A mix is the sum of its parts, and a Stream is a Shaper that's given its seed's normal numbers.
+- A fit's coefficients, scores and correlations agree with a slow textbook version, and with the noise that the fit makes, trying orders up to 60 and lags up to 150.
+- A damaged save is refused, and a save from the package's first version still resumes.
