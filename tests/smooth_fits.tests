@@ -3,6 +3,7 @@
 
 import math { tau }
 import noise { fit }
+import ./precise_fit { precise_shocks }
 
 // The expected numbers here were worked out with 200 digits.
 test "a clean, slow tone has order 2" {
@@ -16,4 +17,52 @@ test "a smooth movement there and back has order 6" {
   fitted = fit(times.map(t => t * (1.0 - t * t).powi(3)))
   expect fitted.order() == 6 and fitted.scores.size == 31
   expect fitted.shock.is_near(1.059e-8, 1e-11)
+}
+
+type Outline = tone | burst | pulse | movement
+type Count = Int where 100 <= it <= 3000
+type Pace = Int where 1 <= it <= 40
+type Places = Int where 4 <= it <= 17
+
+fn smooth_recording(outline: Outline, count: Count, pace: Pace, places: Places) -> List<F64> {
+  unit = (10.0).powi(places)
+  List.filled_by(count, i => {
+    t = 2.0 * F64(i) / F64(count - 1) - 1.0
+    (height_at(outline, t, pace) * unit).round() / unit
+  })
+}
+
+// The time goes from -1 to 1.
+fn height_at(outline: Outline, t: F64, pace: Pace) -> F64 {
+  phase = tau * F64(pace) * t
+  match outline {
+    :tone => phase.sin()
+    :burst => phase.sin() * (1.0 - t * t).powi(3)
+    :pulse => phase * (-phase * phase).exp()
+    :movement => t * (1.0 - t * t).powi(pace)
+  }
+}
+
+test "however smooth a recording is, its scores are the stated ones" (
+  outline: Outline,
+  count: Count,
+  pace: Pace,
+  places: Places,
+) {
+  recording = smooth_recording(outline, count, pace, places)
+  fitted = fit(recording, max_order: 20) catch :constant {
+    expect recording.all(value => value == 0.0)  // A quick pulse can fall between two values.
+    return
+  }
+
+  shocks = precise_shocks(recording, 20)
+  for order, score in fitted.scores {
+    share = (shocks[order] / shocks[0]).powi(2)
+    expect score.is_near(F64(count) * share.ln() + F64(count).ln() * F64(order), 0.2)
+  }
+
+  expect (fitted.shock / shocks[fitted.order()]).is_near(1.0, 0.1 / F64(count))
+
+  // It only gives up on the longer orders when next to nothing is left.
+  expect fitted.scores.size == 21 or shocks[fitted.scores.size] < 5e-7 * shocks[0]
 }
