@@ -22,5 +22,5 @@
 - A drift that starts from zeros takes its first step before its first value.
 - If a shaper's chunk ends in the middle of a value that has already overflowed, that chunk succeeds. Every chunk that would complete the value then fails.
 - A recording that has fewer than 2 values, never varies or holds a value that isn't finite is refused. So is a `last_lag` that it's too short for.
-- A fit stops trying longer orders once only rounding is left to explain, so `scores` can end before `max_order`.
+- A fit stops trying longer orders once so little is left to explain that rounding could sway their scores. So for a recording with next to no noise, `scores` can end before `max_order`.
 - A fit's `part` is always usable, even when its `coefficients` are so near the edge that `autoregression` would refuse them.

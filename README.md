@@ -60,7 +60,7 @@ where the penalty is `ln(n)` for `:bic`, and 2 for `:aic`.
 | `correlations.recorded`, `correlations.fitted` | The correlations of the recording and of the fit, at lags 0 to `last_lag`. By default that's at least twice `max_order`, if the recording is long enough. |
 | `correlations.largest_gap`, `correlations.rms_gap` | How far apart those are. They agree up to the fit's order by construction, so it's the later lags that count. |
 
-A fit is always stable, so remove a trend first if you don't want it imitated as slow wandering. Ten million values take about a second to fit.
+A fit is always stable, so remove a trend first if you don't want it imitated as slow wandering. A million values take about a tenth of a second to fit, and ten million take three or four seconds.
 
 ## What's proved
 - Cutting a shaper's draws or a stream's count into chunks changes neither the values nor the state that it ends in.
@@ -87,4 +87,5 @@ The proofs don't cover running out of memory, which stops the program if you ask
 - Pink noise's octaves have the same power to within 2%, measured on 8 octaves. For every count of octaves, the filter's worked-out spectrum is within 3% of 1/f and levels off below them, and the running filter matches it in each octave.
 - A mix is the sum of its parts, and a Stream is a Shaper that's given its seed's normal numbers.
 - A fit's coefficients, scores and correlations agree with a slow textbook version, and with the noise that the fit makes, trying orders up to 60 and lags up to 150.
+- For smooth recordings with little or no noise, a fit's scores are within 0.2 of a version that has 32 digits, trying orders up to 20.
 - A damaged save is refused, and a save from the package's first version still resumes.

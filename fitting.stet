@@ -79,9 +79,8 @@ pub fn fit(
   usual_order = default_max_order(recording.size)
   longest = min(max_order else usual_order, recording.size - 1)
   compared = last_lag else min(2 * max(longest, usual_order), recording.size - 1)
-  recorded = centered.correlations(max(longest, compared))
 
-  rotations = yule_walker.rotations_for(recorded[..longest + 1])
+  rotations = yule_walker.rotations_for(centered.offsets, longest)
   scores = scores_of(rotations, recording.size, score)
   chosen = rotations[..best_order(scores)]
   lattice = Lattice(chosen)
@@ -90,7 +89,7 @@ pub fn fit(
     shock: centered.deviation * lattice.shock(),
     coefficients: yule_walker.coefficients_of(chosen),
     scores,
-    correlations: compare(recorded[..compared + 1], lattice.correlations(compared)),
+    correlations: compare(centered.correlations(compared), lattice.correlations(compared)),
     part: Part { scale: centered.deviation, filter: :stable(lattice) },
   }
 }

@@ -7,7 +7,7 @@ import math
 pub type Centered {
   pub readonly mean: F64,
   pub readonly deviation: F64,
-  offsets: List<F64>,
+  pub readonly offsets: List<F64>,
   energy: F64,
 }
 

@@ -50,11 +50,9 @@ test "however smooth a recording is, its scores are the stated ones" (
   places: Places,
 ) {
   recording = smooth_recording(outline, count, pace, places)
-  fitted = fit(recording, max_order: 20) catch :constant {
-    expect recording.all(value => value == 0.0)  // A quick pulse can fall between two values.
-    return
-  }
+  if recording.all(value => value == 0.0) { return }  // A quick pulse can fall between two values.
 
+  fitted = fit(recording, max_order: 20)
   shocks = precise_shocks(recording, 20)
   for order, score in fitted.scores {
     share = (shocks[order] / shocks[0]).powi(2)
