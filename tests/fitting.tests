@@ -88,3 +88,10 @@ test "a pulse that's predictable down to rounding still gives stable noise" {
   var stream = Stream([fitted.part], seed: 1)
   expect stream.next(20_000).all(value => value.abs() < 100.0)
 }
+
+test "a recording that swings between the largest F64s is fitted" {
+  half = each(5, 6)
+  fitted =
+    fit(List.filled(half, F64.max_value()) + List.filled(half, -F64.max_value()), max_order: 0)
+  expect fitted.shock == F64.max_value()
+}
