@@ -69,7 +69,7 @@ pub fn fit(
   spec is_usable = are_finite(recording)
     and recording.size > (last_lag else 1)
     and recording.any(value => value != recording[0])
-  claim is_usable == (succeeds or fails :overflow)
+  claim succeeds == is_usable
 
   check_finite(recording)
   if recording.size <= (last_lag else 1) { fail :too_short }
