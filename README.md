@@ -73,12 +73,13 @@ A fit is always stable, so remove a trend first if you don't want it imitated as
 - Each step of a stable autoregression runs every stage of its filter, and updates all of its memory. That this gives your formula is only tested.
 - No score in a fit's `scores` is lower than its order's, and no shorter order's is equal. Working out the scores is only tested.
 - A fit's `correlations.fitted` are worked out from the same filter that's in its `part`, and that has the fit's order. Working them out is only tested.
-- A recording that's too short, constant or not finite is refused. Any other gets a fit or `:overflow`, and that it gets a fit is only tested.
+- A recording that's too short, constant or not finite is refused, and no other is.
 
 The proofs don't cover running out of memory, which stops the program if you ask `next` for more values than the machine can hold.
 
 ## What's checked at run time
 - `resume` checks a save's checksum, that each filter's memory fits it, and that the parts which have had their turn are settled.
+- `fit` checks that the mean and deviation which it worked out are finite.
 
 ## What's only tested
 - Autoregression and drift follow their formula from end to end, with up to 80 coefficients and for long seasons.

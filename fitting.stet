@@ -74,7 +74,6 @@ pub fn fit(
   check_finite(recording)
   if recording.size <= (last_lag else 1) { fail :too_short }
   centered = Centered.of(recording) else fail :constant
-  if not (centered.mean.is_finite() and centered.deviation.is_finite()) { fail :overflow }
 
   usual_order = default_max_order(recording.size)
   longest = min(max_order else usual_order, recording.size - 1)

@@ -9,7 +9,7 @@ pub type Centered {
   pub readonly deviation: F64,
   pub readonly offsets: List<F64>,
   energy: F64,
-}
+} where mean.is_finite() and deviation.is_finite()
 
 // The values have to be finite. Returns none unless two of them differ.
 pub fn Centered.of(recording: [F64]) -> Centered? {
@@ -28,8 +28,10 @@ pub fn Centered.of(recording: [F64]) -> Centered? {
   rough_mean = remove_mean(edit offsets)
   mean = rough_mean + remove_mean(edit offsets)
   energy = math.dot(offsets, offsets)
-  deviation = (energy / F64(offsets.size)).sqrt()
-  Centered { mean: mean.ldexp(exponent), deviation: deviation.ldexp(exponent), offsets, energy }
+
+  // A deviation can't be above the largest value, but rounding could put it there, and overflow.
+  deviation = min((energy / F64(offsets.size)).sqrt().ldexp(exponent), largest)
+  Centered { mean: mean.ldexp(exponent), deviation, offsets, energy }
 }
 
 fn remove_mean(edit values: [F64]) -> F64 {
