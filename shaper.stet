@@ -17,6 +17,11 @@ pub type Shaper {
   claim every i in 0..@turn { @parts[i].draws_to_settle() == 0 }
 
 pub fn Shaper.new(parts: [Part], mean: F64 = 0.0) -> Shaper fails Problem {
+  claim succeeds == (not parts.is_empty() and mean.is_finite())
+  claim if succeeds {
+    identical(result.parts, parts) and identical(result.mean, mean)
+  }
+
   if parts.is_empty() { fail :no_parts }
   if not mean.is_finite() { fail :bad_mean }
   Shaper { parts, mean, turn: 0, total: 0.0 }

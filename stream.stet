@@ -8,6 +8,8 @@ import random
 pub type Stream { shaper: Shaper, generator: random.Rng }
 
 pub fn Stream.new(parts: [Part], seed: i128, mean: F64 = 0.0) -> Stream fails Problem {
+  claim succeeds == (not parts.is_empty() and mean.is_finite())
+
   Stream { shaper: Shaper(parts, mean), generator: random.new(seed) }
 }
 

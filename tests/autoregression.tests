@@ -93,6 +93,16 @@ test "over many seeds, the first value has the textbook variance" {
   expect (total / 4000.0 * (1.0 - 0.98 * 0.98)).is_near(1.0, 0.07)
 }
 
+test "the values are in proportion to the shock, from 0 to the huge" {
+  shock = each(0.0, 1e-300, 1e300)
+  coefficients = lively[each(0..4)]
+  var unit = Stream([autoregression(1.0, coefficients)], seed: 1)
+  var scaled = Stream([autoregression(shock, coefficients)], seed: 1)
+  for value in unit.next(20) {
+    expect scaled.next(1)[0].is_near(shock * value, shock * 1e-9)
+  }
+}
+
 test "bad coefficients and shocks are refused" {
   expect autoregression(1.0, [1.0]) fails :unstable
   expect autoregression(0.0, [0.6, 0.6]) fails :unstable
