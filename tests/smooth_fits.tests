@@ -12,6 +12,14 @@ test "a clean, slow tone has order 2" {
   expect fitted.shock.is_near(2.810e-7, 1e-10)
 }
 
+// Over one whole cycle, the correlation at lag 1 is the cosine of the step.
+test "a score keeps its digits when a correlation is all but 1" {
+  count = each(700_000, 1_000_000)
+  step = tau / F64(count)
+  fitted = fit(List.filled_by(count, i => (step * F64(i)).sin()), max_order: 1)
+  expect fitted.scores[1].is_near(F64(count) * step.sin().powi(2).ln() + F64(count).ln(), 0.001)
+}
+
 test "a smooth movement there and back has order 6" {
   times = List.filled_by(1001, i => F64(i) / 500.0 - 1.0)
   fitted = fit(times.map(t => t * (1.0 - t * t).powi(3)))
@@ -24,7 +32,7 @@ type Count = Int where 100 <= it <= 3000
 type Pace = Int where 1 <= it <= 40
 type Places = Int where 4 <= it <= 17
 
-fn smooth_recording(outline: Outline, count: Count, pace: Pace, places: Places) -> List<F64> {
+fn smooth_recording(outline: Outline, count: Size, pace: Pace, places: Places) -> List<F64> {
   unit = (10.0).powi(places)
   List.filled_by(count, i => {
     t = 2.0 * F64(i) / F64(count - 1) - 1.0
@@ -43,6 +51,21 @@ fn height_at(outline: Outline, t: F64, pace: Pace) -> F64 {
   }
 }
 
+fn expect_stated_scores(recording: [F64]) {
+  count = F64(recording.size)
+  fitted = fit(recording, max_order: 20)
+  shocks = precise_shocks(recording, 20)
+  for order, score in fitted.scores {
+    share = (shocks[order] / shocks[0]).powi(2)
+    expect score.is_near(count * share.ln() + count.ln() * F64(order), 0.2)
+  }
+
+  expect (fitted.shock / shocks[fitted.order()]).is_near(1.0, 0.1 / count)
+
+  // It only gives up on the longer orders when next to nothing is left.
+  expect fitted.scores.size == 21 or shocks[fitted.scores.size] < 5e-7 * shocks[0]
+}
+
 test "however smooth a recording is, its scores are the stated ones" (
   outline: Outline,
   count: Count,
@@ -52,15 +75,9 @@ test "however smooth a recording is, its scores are the stated ones" (
   recording = smooth_recording(outline, count, pace, places)
   if recording.all(value => value == 0.0) { return }  // A quick pulse can fall between two values.
 
-  fitted = fit(recording, max_order: 20)
-  shocks = precise_shocks(recording, 20)
-  for order, score in fitted.scores {
-    share = (shocks[order] / shocks[0]).powi(2)
-    expect score.is_near(F64(count) * share.ln() + F64(count).ln() * F64(order), 0.2)
-  }
+  expect_stated_scores(recording)
+}
 
-  expect (fitted.shock / shocks[fitted.order()]).is_near(1.0, 0.1 / F64(count))
-
-  // It only gives up on the longer orders when next to nothing is left.
-  expect fitted.scores.size == 21 or shocks[fitted.scores.size] < 5e-7 * shocks[0]
+test "so are a long recording's, whose scores magnify rounding the most" {
+  expect_stated_scores(smooth_recording(Outline.all[each(0..4)], 100_000, each(5, 40), places: 17))
 }
