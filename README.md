@@ -27,16 +27,16 @@ fn main() {
 | Part | What it is |
 |-|-|
 | `white(size)` | Noise with no memory. `size` is its standard deviation. |
-| `pink(size, octaves = 16)` | The same power in each octave, counted down from half the sample rate, for 1 to 40 octaves. Below those its spectrum levels off. `size` is its standard deviation. |
+| `pink(size, octaves = 16)` | The same power in each octave, counted down from half the sample rate, for 1 to 40 octaves. An odd count is rounded up. The spectrum levels off gradually, over the next five or so octaves down. `size` is the standard deviation of all of it. |
 | `autoregression(shock, coefficients)` | `x[t] = coefficients[0] * x[t-1] + coefficients[1] * x[t-2] + … + shock * draw`. It fails with `:unstable` unless a disturbance fades, by more than one part in a billion a step. |
 | `drift(shock, coefficients = [1.0])` | The same, but any finite coefficients are allowed, and the default is a random walk. Unstable ones start from a past of zeros. Stable ones, such as `[0.999]`, start settled. |
 
 ## Making values
 | Call | What it does |
 |-|-|
-| `Stream(parts, seed, mean = 0.0)` | Adds up the parts and the mean, using `random.new(seed).normal()` for its random numbers. |
+| `Stream(parts, seed, mean = 0.0)` | Adds up the parts and the mean, using `random.new(seed).normal()` for its random numbers. Only the seed's low 64 bits count. |
 | `stream.next(count)` | Returns the next `count` values. |
-| `Shaper(parts, mean = 0.0)` | The same, from your own random numbers, called draws. They should be independent, with a mean of 0 and a variance of 1. |
+| `Shaper(parts, mean = 0.0)` | The same, from your own random numbers, called draws. They should be independent, with a mean of 0 and a variance of 1. If they aren't normal, the first values have the long-run mean and covariances, but not the long-run distribution. |
 | `shaper.shape(draws)` | Takes any number of draws, and returns the values that they complete. |
 | `shaper.draws_needed(count)` | Says how many draws the next `count` values take. It's one for each part and value, and a few more at the start. It fails with `:too_many_draws` if that's too large for an Int. |
 | `save()`, `Stream.resume(saved)`, `Shaper.resume(saved)` | Turn either one into bytes and back. A damaged save fails with `:bad_save`. |
@@ -60,17 +60,20 @@ where the penalty is `ln(n)` for `:bic`, and 2 for `:aic`.
 | `correlations.recorded`, `correlations.fitted` | The correlations of the recording and of the fit, at lags 0 to `last_lag`. By default that's at least twice `max_order`, if the recording is long enough. |
 | `correlations.largest_gap`, `correlations.rms_gap` | How far apart those are. They agree up to the fit's order by construction, so it's the later lags that count. |
 
+Yule-Walker treats a recording as if it jumped to its mean at both ends. In a very smooth one, those jumps outweigh the real shocks, so the fit's order and shock come out too high. Its noise is then rougher than the recording, even though the correlations match closely.
+
 A fit is always stable, so remove a trend first if you don't want it imitated as slow wandering. A million values take about a tenth of a second to fit, and ten million take three or four seconds.
 
 ## What's proved
+- Any parts can be mixed: a shaper or a stream is refused just when it has no parts, or its mean isn't finite.
 - Cutting a shaper's draws or a stream's count into chunks changes neither the values nor the state that it ends in.
 - Every value that's returned is finite. A chunk fails just when one of its draws, or of the values that it completes, isn't, and then it changes nothing.
 - Unless it fails, `next(count)` returns `count` values.
 - From any point, `draws_needed(count)` draws complete just `count` values, and any fewer complete fewer. `draws_needed` never panics, and fails just when its answer is too large for an Int.
 - A saved shaper or stream resumes exactly as it was, whatever its parts. The exception is a stream whose generator's state is all zeros, which is refused. Stet's `random` says that no seed leads there, but that isn't proved.
-- Given a good shock and finite coefficients, `autoregression` fails with `:unstable` just when they fail the stability test, and to pass that they have to pass at every lag, however many there are. `drift` lifts that refusal and no other. The test's arithmetic, and so where its edge lies, is only tested.
-- Each step of an unstable drift adds to its shock each coefficient times the value that many steps back, for any number of coefficients. That it's given your coefficients and shock is only tested.
-- Each step of a stable autoregression runs every stage of its filter, and updates all of its memory. That this gives your formula is only tested.
+- Given a good shock and finite coefficients, `autoregression` fails with `:unstable` just when they fail the stability test, and to pass that they have to pass at every lag, however many there are. `drift` lifts that refusal and no other. The test's arithmetic, and so where its edge lies, is only tested. So is that coefficients which pass are then accepted, unless the part's size would overflow.
+- The step that's used for an unstable drift adds to its shock each coefficient times the value that many steps back, for any number of coefficients. That a stream gives it your coefficients and shock, and uses its answer, is only tested.
+- The step that's used for a stable autoregression runs every stage of its filter, and updates all of its memory. That a stream takes this step, and that it gives your formula, is only tested.
 - No score in a fit's `scores` is lower than its order's, and no shorter order's is equal. Working out the scores is only tested.
 - A fit's `correlations.fitted` are worked out from the same filter that's in its `part`, and that has the fit's order. Working them out is only tested.
 - A recording that's too short, constant or not finite is refused, and no other is.

@@ -19,7 +19,8 @@ pub fn white(size: F64) -> Part fails Problem {
 }
 
 // Noise with the same power in each of `octaves` octaves, counted down from half the sample rate.
-// Below those, its spectrum levels off. Its standard deviation is `size`.
+// An odd count is rounded up. Its spectrum levels off over the next five or so octaves down, and
+// `size` is the standard deviation of all of it.
 pub fn pink(size: F64, octaves: Int = 16) -> Part fails Problem {
   check_size(size)
   Part { scale: size, filter: :pink(PinkChain(Octaves.of(octaves) else fail :bad_octaves)) }
@@ -86,7 +87,7 @@ fn Part.feed(edit self, draw: F64) -> F64? {
     :white => @scale * draw
     :pink(chain) => @scale * try chain.feed(draw)
     :stable(lattice) => @scale * try lattice.feed(draw)
-    // This is scaled first, so that a drift only overflows when its values do.
+    // This is scaled first, so that a drift's past only overflows when its values do.
     :drifting(recurrence) => recurrence.step(@scale * draw)
   }
 }

@@ -3,7 +3,7 @@
 part of noise
 
 // Turns random numbers, called draws, into noise. The draws should be independent, with a mean of 0
-// and a variance of 1.
+// and a variance of 1. Unless they're normal, only the mean and the covariances start settled.
 //
 // It works a draw at a time, and the parts take turns. That's why a chunk can end anywhere, even in
 // the middle of a value.

@@ -4,7 +4,7 @@ part of noise
 
 import random
 
-// A Shaper that gets its draws from `random.new(seed).normal()`.
+// A Shaper that gets its draws from `random.new(seed).normal()`. Only the seed's low 64 bits count.
 pub type Stream { shaper: Shaper, generator: random.Rng }
 
 pub fn Stream.new(parts: [Part], seed: i128, mean: F64 = 0.0) -> Stream fails Problem {
