@@ -1,4 +1,5 @@
 import codec
+import crc
 import noise { Shaper, Stream, fit }
 import ./helpers { Kind, Kinds, bits, hourly_readings, normal_draws, parts_of }
 
@@ -42,6 +43,38 @@ test "a save from the first version still resumes, and is written the same way" 
   var stream = Stream.resume(saved)
   expect stream.save() == saved
   expect stream.next(3) == [19.91629364924243, 21.761909484985967, 22.568471682909614]
+}
+
+// A part of order 17 that was fitted by the Yule-Walker equations.
+const yule_walker_save =
+  "gi5bc7BkHwgckTmAx0FxH8UmkIDt0ORjH6JKp2Lme4XzHzY2Jofu/2MthDFDLZaKtxj8AOIAAAAAAAAAAOL4XnhmFT"
+    + "5qQKEC5p6Wr+IN8eL5qji9QMEKBIJHdW628RFL6pkrFkzYP0FqxsvrKNM/thU3l7Hr0T+4KRYWJCbwP7sCw6CCU+Y/"
+    + "6kvjkR6j1r+JtDYY6hngv4cgrhg6U5m/RiDxNh7h479JKAP3GZjWP26wvU2eiP+/DGKQ7kfp7r+Ozd7/15rjv6qP/C"
+    + "tvKPg/lVxo7Orrtb+z77Y6VrzlPwBU5Gli0fA/sQIqTw+P4msKr5bM/u8/4jCMJX1SiJE/4ha8yFK0XNq/4rI+FwnC"
+    + "KO0/4hLv1tZFnNK/4vU278AAnu4/4gjbQ7TAnsy/4hArzbiYMO8/4oYWdOz1GMe/4opAaMeFee8/4qwq2F+dMsO/4m"
+    + "BOaH9Wo+8/4tsx49zpPcC/4k5q/W/Ive8/4qPhvxMcxru/4iQbq0Olz+8/4mgvjCiz4re/4mEQy7xD3O8/4oNIt5Hj"
+    + "k7S/4iqscPV95e8/4mqwLCfJtLG/4ltdZdZh7O8/4kfm8b9QSq6/4kNde8am8e8/4hUhFzBbuqm/4t1WtJ2m9e8/4s"
+    + "Qg4vWaoKW/4maqbTGw+O8/4vRu0EOI8aG/4i+2yLr3+u8/4r35JOGyRZ2/4nk6qvWm/O8/4q/M3YWOdZe/4trO6pfZ"
+    + "/e8/hrtNww=="
+
+// A drift of [3.997, -5.991003, 3.991005999, -0.997002999] that was started settled.
+const settled_walk_save =
+  "gi5bc7BkHydHbQccS6JiH5aVp8dkCB0gHxA6YmKmPPwoH6oUJHZjlKcQhDFDLZaKtxj8AOIAAAAAAAAAAOIAAAAAAA"
+    + "AAAKEC5p6Wr+LbPQoi3tZ1QsEKBIJHdW628QRtVibkAX3bPzUygvM4uZw/KKHAgBPh2D+GEdWI5PLPv6QCKk8Pj+Js"
+    + "Rvr////vP+Lu8v6CNCTjPuIwS3Sm///vv+L03Pv9++xCP+LW03Qz/f/vP+I3vg3gsMRaP+JmAVfVcufvv+Jw9ktEDs"
+    + "6zP5BKEMk="
+
+fn expect_next_hundred(save: Str, last: F64, checksum: u32) {
+  var stream = Stream.resume(codec.from_base64(save) else panic("it's base64"))
+  values = stream.next(100)
+  var written = List<u8>()
+  for value in values { written.put_le64(value.bits()) }
+  expect values[99] == last and crc.crc32(0, written) == checksum
+}
+
+test "a save goes on with its own filters, however they'd be built today" {
+  expect_next_hundred(yule_walker_save, last: 1701.462372750471, checksum: 0xc6f9c65c)
+  expect_next_hundred(settled_walk_save, last: 644572868715.1918, checksum: 0x119060cd)
 }
 
 test "a shaper can be saved and resumed at every draw, even as it settles" (
