@@ -5,10 +5,7 @@
 - **Which score chooses the order?** The spec only says that it's stated. It's BIC, or AIC on request.
 - **Where exactly does "blow up" begin?** A random walk is meant by `[0.7, 0.3]`, though as floats those add up to a hair under 1. So coefficients are also refused if a disturbance would fade by less than one part in a billion at each step. That margin can miss a random walk that's been smoothed several times: `[3.997, -5.991003, 3.991005999, -0.997002999]` adds up to 1, but as floats it's stable, so it's accepted. Refusing whatever rounding could have tipped would also refuse some coefficients that are truly stable.
 - **Does a drift with stable coefficients start settled?** Yes, since it's a stable part. Declaring drift only lifts the refusal. So a drift with the four coefficients above starts some 10^11 shocks from its mean. The alternative is for every drift to start from zeros.
-- **How settled is the start when a shaper's draws aren't normal?** Only the mean and the covariances are. With draws of ±1, `autoregression(1.0, [0.999])` always starts near ±22. The alternative is a hidden warm-up, which would take many more draws.
 - **Should a fit match a recording's correlations, or its smoothness?** It's Yule-Walker, which matches the correlations exactly up to its order, but can give a very smooth recording a shock that's 100 times too large. Burg's method doesn't look beyond the recording's ends, which is the cause, but gives up that exact match.
-- **Should a shaper be able to go on after an overflow that it didn't see at once?** A chunk succeeds if the values that it completes are finite, even if a half-made value or a filter's memory has overflowed. Every chunk that would complete the spoiled value then fails, whatever its draws. The alternative is to fail the earlier chunk, and withhold its good values.
-- **Should `next` have a largest count?** It has none, so asking for more values than the machine can hold stops the program. The alternative is a fixed limit, and a `Problem` beyond it.
 
 ## Rules that must always hold
 1. The same random input gives me the same values, to the last bit, however I cut it into chunks and wherever I save and resume.
@@ -27,3 +24,8 @@
 - A recording that has fewer than 2 values, never varies or holds a value that isn't finite is refused. So is a `last_lag` that it's too short for.
 - A fit stops trying longer orders once so little is left to explain that rounding could sway their scores. So for a recording with next to no noise, `scores` can end before `max_order`.
 - A fit's `part` is always usable, even when its `coefficients` are so near the edge that `autoregression` would refuse them.
+
+The owner has decided these:
+- There's no hidden warm-up for draws that aren't normal. With draws of ±1, `autoregression(1.0, [0.999])` always starts near ±22.
+- A chunk whose own values are finite succeeds, even if an overflow then blocks every later value.
+- `next` has no largest count.

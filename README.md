@@ -41,7 +41,7 @@ fn main() {
 | `shaper.draws_needed(count)` | Says how many draws the next `count` values take. It's one for each part and value, and a few more at the start. It fails with `:too_many_draws` if that's too large for an Int. |
 | `save()`, `Stream.resume(saved)`, `Shaper.resume(saved)` | Turn either one into bytes and back. A damaged save fails with `:bad_save`. |
 
-Every failure is a `noise.Problem`. If a chunk would reach a value that's too large for an F64, as a drift that blows up will, the call fails with `:overflow` and changes nothing.
+Every failure is a `noise.Problem`. If a chunk would reach a value that's too large for an F64, as a drift that blows up will, the call fails with `:overflow` and changes nothing. A chunk whose own values are finite succeeds, even if a half-made value or a filter's memory has overflowed in it. That overflow can block every later value: each chunk that would complete the spoiled one fails, whatever its draws.
 
 A sum of all four kinds takes about 30 ns a value in chunks of 1000, or 125 ns one at a time. A later version of Stet may change the last digits of `normal()`, and so of a Stream. A Shaper doesn't use it.
 
