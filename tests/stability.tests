@@ -1,4 +1,4 @@
-import noise { autoregression, drift }
+import noise { Shaper, autoregression, drift }
 import ./helpers { Order, adding_up_to, seasonal }
 
 fn expect_only_as_drift(coefficients: [F64]) {
@@ -45,4 +45,26 @@ test "the edge is in the same place for every kind of disturbance" {
   disturbance = each(Disturbance.all)
   expect autoregression(1.0, fading_by(1.0001e-9, disturbance)) succeeds
   expect_only_as_drift(fading_by(0.9999e-9, disturbance))
+}
+
+const smoothed_walk = [3.997, -5.991003, 3.991005999, -0.997002999]
+
+test "a smoothed random walk is refused" {
+  expect_only_as_drift(smoothed_walk)
+  expect_only_as_drift([6.4, -17.55, 26.73, -24.4215, 13.38444, -4.074381, 0.531441])
+}
+
+test "as a drift, a smoothed random walk starts from zeros" {
+  var shaper = Shaper([drift(1.0, smoothed_walk)])
+  expect shaper.draws_needed(3) == 3
+  values = shaper.shape([1.0, 0.0, 0.0])
+  for t, expected in [1.0, 3.997, 9.985006] { expect values[t].is_near(expected, 1e-12) }
+}
+
+const near_walks: List<List<F64>> = [[0.999999], [3.996, -5.988006, 3.988011996, -0.996005996001]]
+
+test "coefficients that add up to a little under 1 start settled, even as a drift" {
+  coefficients = near_walks[each(0..2)]
+  expect autoregression(1.0, coefficients) succeeds
+  expect Shaper([drift(1.0, coefficients)]).draws_needed(1) == coefficients.size + 1
 }
