@@ -68,3 +68,26 @@ test "coefficients that add up to a little under 1 start settled, even as a drif
   expect autoregression(1.0, coefficients) succeeds
   expect Shaper([drift(1.0, coefficients)]).draws_needed(1) == coefficients.size + 1
 }
+
+// How many thousandths of its last value a smoothing forgets at each step.
+type Smoothing = Int where 1 <= it <= 1999
+type Smoothings = List<Smoothing> where it.size <= 10
+
+// Works out a smoothed random walk's coefficients in exact decimals, which add up to 1, and reads
+// them as if they'd been typed.
+fn written_walk(smoothings: [Smoothing]) -> List<F64> {
+  var polynomial: List<i128> = [1, -1]
+  for forgotten in smoothings {
+    var product = polynomial.map(term => 1000 * term) + [0]
+    for i, term in polynomial { product[i + 1] -= (1000 - forgotten) * term }
+    polynomial = product
+  }
+
+  polynomial[1..].map(
+    term => "{-term}e-{3 * smoothings.size}".to_float() else panic("it's a number")
+  )
+}
+
+test "coefficients that add up to 1 as they're written are refused" (smoothings: Smoothings) {
+  expect_only_as_drift(written_walk(smoothings))
+}
