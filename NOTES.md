@@ -3,14 +3,13 @@
 ## Open questions about the spec
 - **What is "the same random input"?** Both readings are offered: the caller's own numbers (`Shaper`), and a seed (`Stream`).
 - **Which score chooses the order?** The spec only says that it's stated. It's BIC, or AIC on request.
-- **Where exactly does "blow up" begin?** A random walk is meant by `[0.7, 0.3]`, though as floats those add up to a hair under 1. So coefficients are also refused if a disturbance would fade by less than one part in a billion at each step. That margin can miss a random walk that's been smoothed several times: `[3.997, -5.991003, 3.991005999, -0.997002999]` adds up to 1, but as floats it's stable, so it's accepted. Refusing whatever rounding could have tipped would also refuse some coefficients that are truly stable.
-- **Does a drift with stable coefficients start settled?** Yes, since it's a stable part. Declaring drift only lifts the refusal. So a drift with the four coefficients above starts some 10^11 shocks from its mean. The alternative is for every drift to start from zeros.
+- **Where exactly does "blow up" begin?** The owner has ruled on coefficients that add up to 1. Others, such as `[-0.7, 0.3]`, are also meant never to fade, and as floats are a hair inside the edge. So coefficients are also refused if a disturbance would fade by less than one part in a billion at each step.
 - **Should a fit match a recording's correlations, or its smoothness?** It's Yule-Walker, which matches the correlations exactly up to its order, but can give a very smooth recording a shock that's 100 times too large. Burg's method doesn't look beyond the recording's ends, which is the cause, but gives up that exact match.
 
 ## Rules that must always hold
 1. The same random input gives me the same values, to the last bit, however I cut it into chunks and wherever I save and resume.
 2. The stable parts are settled from the first value, so I never have to throw away a warm-up. If my draws aren't normal, that goes for the mean and the covariances.
-3. Coefficients that would blow up are refused, unless I declared that part as drift.
+3. Coefficients that would blow up, or that add up to 1 as I wrote them, are refused, unless I declared that part as drift.
 4. Pink noise has the same power in each of its octaves.
 5. A fit takes the order with the lowest score, and the shorter one on a tie.
 6. The correlations that a fit reports are those of my recording, and of the noise that the fit makes.

@@ -28,8 +28,14 @@ fn main() {
 |-|-|
 | `white(size)` | Noise with no memory. `size` is its standard deviation. |
 | `pink(size, octaves = 16)` | The same power in each octave, counted down from half the sample rate, for 1 to 40 octaves. An odd count is rounded up. The spectrum levels off gradually, over the next five or so octaves down. `size` is the standard deviation of all of it. |
-| `autoregression(shock, coefficients)` | `x[t] = coefficients[0] * x[t-1] + coefficients[1] * x[t-2] + … + shock * draw`. It fails with `:unstable` unless a disturbance fades, by more than one part in a billion a step. |
+| `autoregression(shock, coefficients)` | `x[t] = coefficients[0] * x[t-1] + coefficients[1] * x[t-2] + … + shock * draw`. It fails with `:unstable` unless the coefficients are stable. |
 | `drift(shock, coefficients = [1.0])` | The same, but any finite coefficients are allowed, and the default is a random walk. Unstable ones start from a past of zeros. Stable ones, such as `[0.999]`, start settled. |
+
+Coefficients are unstable if either of these holds:
+- A disturbance doesn't fade by more than one part in a billion a step.
+- Their sum differs from 1 by at most 1e-15 times the sum of their absolute values. That catches a random walk however much it's been smoothed, at the price of refusing a few coefficients that are truly stable.
+
+An undamped oscillation that rounding has made stable can still pass, and then starts at a huge value.
 
 ## Making values
 | Call | What it does |
@@ -88,6 +94,7 @@ The proofs don't cover running out of memory, which stops the program if you ask
 - Autoregression and drift follow their formula from end to end, with up to 80 coefficients and for long seasons.
 - The stable parts' first values have the same covariances as later ones, up to order 80 and for a season of 168. These are worked out from each draw's effect, so they don't depend on sampling.
 - Unstable coefficients are refused and stable ones accepted: on polynomials whose roots are known, on up to 80 positive coefficients, and on seasons of up to 365. For five kinds of disturbance, the edge is between 0.9999 and 1.0001 parts in a billion.
+- Coefficients that add up to 1 as they're written in decimal are refused, for random walks that are smoothed up to ten times. For one family of coefficients, that rule's edge is between 0.98e-15 and 1.01e-15.
 - Pink noise's octaves have the same power to within 2%, measured on 8 octaves. For every count of octaves, the filter's worked-out spectrum is within 3% of 1/f and levels off below them, and the running filter matches it in each octave.
 - A mix is the sum of its parts, and a Stream is a Shaper that's given its seed's normal numbers.
 - A fit's coefficients, scores and correlations agree with a slow textbook version, and with the noise that the fit makes, trying orders up to 60 and lags up to 150.

@@ -1,10 +1,11 @@
 // Decides whether an autoregression is stable. Its coefficients are for the latest value first.
 
+import math
 import ./rotation { Rotation }
 import ./wide { Wide }
 
 // A disturbance has to fade by more than this share at each step. With no margin, rounding would
-// let in the likes of [0.7, 0.3], which is meant as a random walk, and it would start at a huge
+// let in the likes of [-0.7, 0.3], which is meant never to fade, and it would start at a huge
 // value.
 const least_decay = 1e-9
 
@@ -15,8 +16,15 @@ const one = Wide { high: 1.0 }
 pub fn rotations_if_stable(coefficients: [F64]) -> List<Rotation>? {
   claim if result is some(rotations) { passes_at_every_lag(rotations, coefficients.size) }
 
+  if adds_up_to_one(coefficients) { return none }
   _ = try step_down(with_slower_decay(coefficients))
   step_down(coefficients.map(high => Wide { high }))
+}
+
+// Such coefficients are a random walk. If it's smoothed, its roots crowd together, and rounding can
+// move them by far more than `least_decay`. Their sum only moves in its last digits.
+fn adds_up_to_one(coefficients: [F64]) -> Bool {
+  math.exact_sum(coefficients + [-1.0]).abs() <= 1e-15 * coefficients.sum(term => term.abs())
 }
 
 // A cosine is the square root of 1 - sine², so only a partial correlation between -1 and 1 has a

@@ -64,9 +64,23 @@ test "it's stable just when all of its roots are inside the unit circle" (all_ro
   expect not is_stable(combined(coefficients, List.filled(59, 0.0) + [1.125]))
 }
 
+// Returns the coefficients that have one root six times, and another once. Both are in 128ths, so
+// that the coefficients are exact.
+fn crowded(root: F64, beside: F64) -> List<F64> {
+  var coefficients: List<F64> = [beside / 128.0]
+  for _ in 0..6 { coefficients = combined(coefficients, [root / 128.0]) }
+  coefficients
+}
+
 test "roots that crowd near the edge are judged rightly" {
-  var coefficients = List<F64>()
-  for _ in 0..6 { coefficients = combined(coefficients, [127.0 / 128.0]) }
-  expect is_stable(combined(coefficients, [127.0 / 128.0]))
-  expect not is_stable(combined(coefficients, [each(1.0, 129.0 / 128.0)]))
+  expect is_stable(crowded(-127.0, beside: -127.0))
+  sign = each(1.0, -1.0)
+  expect not is_stable(crowded(sign * 127.0, beside: sign * each(128.0, 129.0)))
+}
+
+// The first two miss 1 by 1.005e-15 and 0.982e-15 times the sum of their absolute values.
+test "a sum within 1e-15 of 1, for the coefficients' size, is unstable wherever the roots are" {
+  expect is_stable(crowded(127.0, beside: 73.0))
+  expect not is_stable(crowded(127.0, beside: 74.0))
+  expect not is_stable(crowded(127.0, beside: 127.0))
 }
