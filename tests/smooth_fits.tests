@@ -2,8 +2,25 @@
 // digits that are easily rounded away.
 
 import math { tau }
-import noise { fit }
+import noise { Stream, autoregression, fit }
 import ./precise_fit { precise_shocks }
+
+fn hand_movement(seed: Int) -> List<F64> {
+  var stream = Stream([autoregression(1.0, [2.94, -2.8812, 0.941192])], seed)
+  stream.next(20_000)
+}
+
+test "noise that's as smooth as a hand's movement gets its own order and shock" {
+  fitted = fit(hand_movement(seed: each(1..=10)))
+  expect fitted.order() == 3
+  expect fitted.shock.is_near(1.0, 0.03)
+}
+
+test "one such fit, to three places" {
+  fitted = fit(hand_movement(seed: 2))
+  expect fitted.coefficients.map(term => term.to_fixed(3)) == ["2.938", "-2.878", "0.940"]
+  expect fitted.shock.to_fixed(3) == "1.005"
+}
 
 // The expected numbers here were worked out with 200 digits.
 test "a clean, slow tone has order 2" {
