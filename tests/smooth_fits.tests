@@ -3,6 +3,7 @@
 
 import math { tau }
 import noise { Stream, autoregression, fit }
+import ./helpers { normal_draws }
 import ./precise_fit { precise_shocks }
 
 fn hand_movement(seed: Int) -> List<F64> {
@@ -20,6 +21,23 @@ test "one such fit, to three places" {
   fitted = fit(hand_movement(seed: 2))
   expect fitted.coefficients.map(term => term.to_fixed(3)) == ["2.938", "-2.878", "0.940"]
   expect fitted.shock.to_fixed(3) == "1.005"
+}
+
+// How many hundredths of its last value a smoothing keeps.
+type Smoothing = Int where 50 <= it <= 98
+type Smoothings = List<Smoothing> where it.size <= 4
+
+test "however noise is smoothed, a fit finds the shock that went in" (
+  smoothings: Smoothings,
+  seed: Int,
+) {
+  var values = normal_draws(12_000, seed)
+  for kept in smoothings {
+    for t in 1..values.size { values[t] += F64(kept) / 100.0 * values[t - 1] }
+  }
+
+  // The first values haven't settled. The tolerance is seven standard errors.
+  expect fit(values[2000..]).shock.is_near(1.0, 0.05)
 }
 
 // The expected numbers here were worked out with 200 digits.
