@@ -4,7 +4,6 @@
 - **What is "the same random input"?** Both readings are offered: the caller's own numbers (`Shaper`), and a seed (`Stream`).
 - **Which score chooses the order?** The spec only says that it's stated. It's BIC, or AIC on request.
 - **Where exactly does "blow up" begin?** The owner has ruled on coefficients that add up to 1. Others, such as `[-0.7, 0.3]`, are also meant never to fade, and as floats are a hair inside the edge. So coefficients are also refused if a disturbance would fade by less than one part in a billion at each step.
-- **Should a fit match a recording's correlations, or its smoothness?** It's Yule-Walker, which matches the correlations exactly up to its order, but can give a very smooth recording a shock that's 100 times too large. Burg's method doesn't look beyond the recording's ends, which is the cause, but gives up that exact match.
 
 ## Rules that must always hold
 1. The same random input gives me the same values, to the last bit, however I cut it into chunks and wherever I save and resume.
@@ -21,7 +20,7 @@
 - A size or a shock of 0 is allowed, and gives a silent part. An empty list of parts is refused.
 - A drift that starts from zeros takes its first step before its first value.
 - A recording that has fewer than 2 values, never varies or holds a value that isn't finite is refused. So is a `last_lag` that it's too short for.
-- A fit stops trying longer orders once so little is left to explain that rounding could sway their scores. So for a recording with next to no noise, `scores` can end before `max_order`.
+- If the errors that an order would pair are all zeros, or only rounding, it has no partial correlation. It isn't scored, and no longer order is tried.
 - A fit's `part` is always usable, even when its `coefficients` are so near the edge that `autoregression` would refuse them.
 
 The owner has decided these:

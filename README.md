@@ -52,11 +52,13 @@ Every failure is a `noise.Problem`. If a chunk would reach a value that's too la
 A sum of all four kinds takes about 30 ns a value in chunks of 1000, or 125 ns one at a time. A later version of Stet may change the last digits of `normal()`, and so of a Stream. A Shaper doesn't use it.
 
 ## Fitting
-`fit(recording, max_order = none, score = :bic, last_lag = none)` solves the Yule-Walker equations for each order up to `max_order`, which for n values is `10 * log10(n)` by default. It keeps the order with the lowest score, and the shortest of those that tie. The score is
+`fit(recording, max_order = none, score = :bic, last_lag = none)` uses Burg's method for each order up to `max_order`, which for n values is `10 * log10(n)` by default. It keeps the order with the lowest score, and the shortest of those that tie. The score is
 
     n * ln(the share of the variance that the order leaves unexplained) + penalty * order
 
 where the penalty is `ln(n)` for `:bic`, and 2 for `:aic`.
+
+Burg's method takes out the mean. For order p, it pairs the forward errors of order p - 1 with its backward errors p steps earlier, using only the n - p pairs inside the recording. The partial correlation is twice the sum of the pairs' products, over the sum of both errors' squares. Each order multiplies the unexplained share by 1 minus its partial correlation squared.
 
 | In the result | What it is |
 |-|-|
@@ -64,11 +66,11 @@ where the penalty is `ln(n)` for `:bic`, and 2 for `:aic`.
 | `order()`, `coefficients`, `shock` | The autoregression that was chosen. |
 | `scores` | The score of each order, from 0 up. |
 | `correlations.recorded`, `correlations.fitted` | The correlations of the recording and of the fit, at lags 0 to `last_lag`. By default that's at least twice `max_order`, if the recording is long enough. |
-| `correlations.largest_gap`, `correlations.rms_gap` | How far apart those are. They agree up to the fit's order by construction, so it's the later lags that count. |
+| `correlations.largest_gap`, `correlations.rms_gap` | How far apart those are. Every lag from 1 counts, and they needn't agree even up to the fit's order. |
 
-Yule-Walker treats a recording as if it jumped to its mean at both ends. In a very smooth one, those jumps outweigh the real shocks, so the fit's order and shock come out too high. Its noise is then rougher than the recording, even though the correlations match closely.
+A fit stops at the first order whose errors are so small that rounding could sway its score, and leaves that order out unless it's exact. **It's exact if its partial correlation is within 1e-13 of 1 or -1, and is then taken to be just that far inside.** So an exact order multiplies the unexplained share by 2e-13, its score is finite, and its shock is under 4.5e-7 of the recording's deviation.
 
-A fit is always stable, so remove a trend first if you don't want it imitated as slow wandering. A million values take about a tenth of a second to fit, and ten million take three or four seconds.
+A fit is always stable, so remove a trend first if you don't want it imitated as slow wandering. A million values take about 0.15 s to fit, and ten million take two or three seconds. A recording with next to no noise is fitted with 32 digits, which can take ten to twenty times as long.
 
 ## What's proved
 - Any parts can be mixed: a shaper or a stream is refused just when it has no parts, or its mean isn't finite.
@@ -98,5 +100,6 @@ The proofs don't cover running out of memory, which stops the program if you ask
 - Pink noise's octaves have the same power to within 2%, measured on 8 octaves. For every count of octaves, the filter's worked-out spectrum is within 3% of 1/f and levels off below them, and the running filter matches it in each octave.
 - A mix is the sum of its parts, and a Stream is a Shaper that's given its seed's normal numbers.
 - A fit's coefficients, scores and correlations agree with a slow textbook version, and with the noise that the fit makes, trying orders up to 60 and lags up to 150.
-- For smooth recordings with little or no noise, a fit's scores are within 0.2 of a version that has 32 digits, trying orders up to 20.
+- A fit finds the shock that went into noise that was smoothed up to four times, to within 5% from 10,000 values.
+- For smooth or repeating recordings with little or no noise, a fit's scores are within 0.2 of a version that has 32 digits, trying orders up to 20. An exact order is scored by its own rule.
 - A damaged save is refused, and a save from the package's first version still resumes.

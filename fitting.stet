@@ -5,7 +5,7 @@ part of noise
 import math
 import ./filters/rotation { Rotation }
 import ./statistics/centered { Centered }
-import ./statistics/yule_walker
+import ./statistics/burg
 
 // How a fit weighs a longer order against a closer one. For n values, an order's score is
 //
@@ -29,8 +29,7 @@ pub type Fit {
 
 pub type Lag = Int where it >= 1
 
-// How closely a fit matches its recording. Up to the fit's order they agree by construction, so
-// it's the later lags that show whether an autoregression suits the recording.
+// How closely a fit matches its recording.
 pub data Correlations {
   // Both are indexed by lag, so they begin with 1.
   recorded: List<F64>,
@@ -42,9 +41,9 @@ pub data Correlations {
 
 pub fn Fit.order(self) -> Size { @coefficients.size }
 
-// Fits each order up to `max_order` by the Yule-Walker equations, and keeps the one with the lowest
-// score, or the shortest of those that tie. For n values, `max_order` is 10 * log10(n) by default,
-// and no order above n - 1 is tried.
+// Fits each order up to `max_order` by Burg's method, and keeps the one with the lowest score, or
+// the shortest of those that tie. For n values, `max_order` is 10 * log10(n) by default, and no
+// order above n - 1 is tried.
 //
 // The correlations are compared up to `last_lag`, which has to be less than n. By default that's
 // twice the larger of `max_order` and its default, or n - 1 if that's less.
@@ -79,14 +78,14 @@ pub fn fit(
   longest = min(max_order else usual_order, recording.size - 1)
   compared = last_lag else min(2 * max(longest, usual_order), recording.size - 1)
 
-  rotations = yule_walker.rotations_for(centered.offsets, longest)
+  rotations = burg.rotations_for(recording, centered.offsets, longest)
   scores = scores_of(rotations, recording.size, score)
   chosen = rotations[..best_order(scores)]
   lattice = Lattice(chosen)
   Fit {
     mean: centered.mean,
     shock: centered.deviation * lattice.shock(),
-    coefficients: yule_walker.coefficients_of(chosen),
+    coefficients: burg.coefficients_of(chosen),
     scores,
     correlations: compare(centered.correlations(compared), lattice.correlations(compared)),
     part: Part { scale: centered.deviation, filter: :stable(lattice) },

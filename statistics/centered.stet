@@ -1,6 +1,7 @@
 // A recording's mean, standard deviation and correlations.
 
 import math
+import ../filters/wide { Wide }
 
 // `offsets` are the distances from the mean, in a unit of their own, and `energy` is the sum of
 // their squares.
@@ -18,8 +19,7 @@ pub fn Centered.of(recording: [F64]) -> Centered? {
   if recording.all(value => value == recording[0]) { return none }
 
   // Scaling by a power of two is exact, and keeps the squares from overflowing or vanishing.
-  var largest = 0.0
-  for value in recording { largest = max(largest, value.abs()) }
+  largest = largest_size(recording)
   (_, exponent) = largest.frexp()
   var offsets = recording.map(value => value.ldexp(-exponent))
 
@@ -32,6 +32,25 @@ pub fn Centered.of(recording: [F64]) -> Centered? {
   // A deviation can't be above the largest value, but rounding could put it there, and overflow.
   deviation = min((energy / F64(offsets.size)).sqrt().ldexp(exponent), largest)
   Centered { mean: mean.ldexp(exponent), deviation, offsets, energy }
+}
+
+// Returns a Centered's `offsets` with 32 digits.
+pub fn wide_offsets(recording: [F64]) -> List<Wide> {
+  claim result.size == recording.size
+
+  (_, exponent) = largest_size(recording).frexp()
+  var offsets = recording.map(value => Wide { high: value.ldexp(-exponent) })
+  var sum = Wide { high: 0.0 }
+  for offset in offsets { sum = sum.plus(offset) }
+  mean = sum.over(Wide { high: F64(offsets.size) })
+  for edit offset in offsets { offset = offset.minus(mean) }
+  offsets
+}
+
+fn largest_size(values: [F64]) -> F64 {
+  var largest = 0.0
+  for value in values { largest = max(largest, value.abs()) }
+  largest
 }
 
 fn remove_mean(edit values: [F64]) -> F64 {

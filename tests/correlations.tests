@@ -16,7 +16,6 @@ fn expect_true_report(recording: [F64], max_order: Size, last_lag: Lag) {
     made = math.dot(weights[0], weights[lag]) / variance
     expect report.recorded[lag].is_near(recorded, 1e-10)
     expect report.fitted[lag].is_near(made, 1e-10)
-    if lag <= fitted.order() { expect made.is_near(recorded, 1e-10) }
     largest = max(largest, (recorded - made).abs())
     squares += (recorded - made).powi(2)
   }

@@ -1,23 +1,24 @@
 import noise { Score, Stream, autoregression, fit, white }
-import ./helpers { Kinds, hourly_readings, parts_of }
-import ./plain_fit { plain_fit }
+import ./helpers { Kinds, hourly_readings, normal_draws, parts_of }
+import ./plain_fit { plain_coefficients }
+import ./precise_fit { precise_shocks }
 
 fn expect_textbook_fit(recording: [F64], max_order: Size, score: Score) {
   count = F64(recording.size)
   fitted = fit(recording, max_order, score)
-  plain = List.filled_by(max_order + 1, order => plain_fit(recording, order))
+  shocks = precise_shocks(recording, max_order)
 
   expect fitted.scores.size == max_order + 1
-  for order, candidate in plain {
+  for order, shock in shocks {
     penalty = F64(order) * if score is :bic { count.ln() } else { 2.0 }
-    expected = count * (candidate.shock / plain[0].shock).powi(2).ln() + penalty
+    expected = count * (shock / shocks[0]).powi(2).ln() + penalty
     expect fitted.scores[order].is_near(expected, 1e-7)
     expect fitted.scores[fitted.order()] <= fitted.scores[order]
   }
 
-  chosen = plain[fitted.order()]
-  expect fitted.shock.is_near(chosen.shock, 1e-9 * chosen.shock)
-  for i, coefficient in chosen.coefficients {
+  chosen = shocks[fitted.order()]
+  expect fitted.shock.is_near(chosen, 1e-9 * chosen)
+  for i, coefficient in plain_coefficients(recording, fitted.order()) {
     expect fitted.coefficients[i].is_near(coefficient, 1e-9)
   }
 }
@@ -27,11 +28,41 @@ test "it agrees with the textbook formulas" (kinds: Kinds, seed: Int, extra: u8,
   expect_textbook_fit(stream.next(7 + Int(extra)), max_order: 6, score: score)
 }
 
+test "it agrees with them when the last order has one pair, and that all but matches" {
+  var stream = Stream(parts_of([:silent, :trend, :weekly, :weekly]) + [white(0.05)], 6, mean: 7.0)
+  expect_textbook_fit(stream.next(7), max_order: 6, score: :bic)
+}
+
 test "a long fit agrees with them too" {
   recording = hourly_readings(100)
   score = each(Score.all)
   expect fit(recording, max_order: 60, score: score).order() >= 48
   expect_textbook_fit(recording, max_order: 60, score: score)
+}
+
+fn expect_near(found: [F64], expected: [F64]) {
+  expect found.size == expected.size
+  for i, number in expected { expect found[i].is_near(number, 1e-6) }
+}
+
+test "a small recording, worked by hand" {
+  fitted = fit([1.0, 2.0, 3.0, 4.0, 5.0, 6.0], max_order: 1, last_lag: 1)
+  expect_near([fitted.mean, fitted.shock], [3.5, 1.073435])
+  expect_near(fitted.coefficients, [7.0 / 9.0])
+  expect_near(fitted.scores, [0.0, -3.780520])
+
+  report = fitted.correlations
+  expect_near(report.recorded, [1.0, 0.5])
+  expect_near(report.fitted, [1.0, 7.0 / 9.0])
+  expect_near([report.largest_gap, report.rms_gap], [5.0 / 18.0, 5.0 / 18.0])
+}
+
+test "an order whose pairs are all zeros has no partial correlation, and isn't scored" {
+  (unit, level) = each((1.0, 0.0), (0.1, 0.7))
+  blip = [0.0, 1.0, 0.0, -1.0, 0.0, 0.0, 0.0].map(value => level + unit * value)
+  unexplained = [1.0, 1.0, 5.0 / 9.0, 5.0 / 9.0, 0.2, 0.2]
+  scores = List.filled_by(6, order => 7.0 * unexplained[order].ln() + 2.0 * F64(order))
+  expect_near(fit(blip, max_order: 6, score: :aic).scores, scores)
 }
 
 test "a recording that hardly changes from one value to the next is still fitted" {
@@ -65,12 +96,12 @@ test "its part is the autoregression that it describes" (kinds: Kinds, seed: Int
 }
 
 test "the orders that it tries" {
-  ramp = List.filled_by(100, i => F64(i))
-  expect fit(ramp).scores.size == 21
-  expect fit(ramp, max_order: 0).scores == [0.0]
-  expect fit(ramp, max_order: 5000).scores.size == 100
-  expect fit(ramp[..2]).scores.size == 2
-  expect fit(ramp[..99]).scores.size == 20
+  hiss = normal_draws(100, seed: 1)
+  expect fit(hiss).scores.size == 21
+  expect fit(hiss, max_order: 0).scores == [0.0]
+  expect fit(hiss, max_order: 5000).scores.size == 100
+  expect fit(hiss[..2]).scores.size == 2
+  expect fit(hiss[..99]).scores.size == 20
   expect fit(hourly_readings(1000)).scores.size == 44
 }
 

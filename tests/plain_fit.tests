@@ -1,7 +1,5 @@
 // A slow fit, straight from the textbook formulas, that shares no code with the package.
 
-pub data PlainFit { coefficients: List<F64>, shock: F64 }
-
 pub fn plain_covariance(values: [F64], lag: Int) -> F64 {
   var sum = 0.0, products = 0.0
   for value in values { sum += value }
@@ -10,23 +8,24 @@ pub fn plain_covariance(values: [F64], lag: Int) -> F64 {
   products / F64(values.size)
 }
 
-// Solves the Yule-Walker equations by Gauss-Jordan elimination.
-pub fn plain_fit(values: [F64], order: Size) -> PlainFit {
-  covariances = List.filled_by(order + 1, lag => plain_covariance(values, lag))
-  var rows = List.filled_by(
-    order,
-    i => List.filled_by(order, j => covariances[(i - j).abs()]) + [covariances[i + 1]],
-  )
-  for pivot in 0..order {
-    for i in 0..order {
-      if i == pivot { continue }
-      factor = rows[i][pivot] / rows[pivot][pivot]
-      for j in 0..=order { rows[i][j] -= factor * rows[pivot][j] }
+// Burg's method, with every error worked out afresh from the values.
+pub fn plain_coefficients(values: [F64], order: Size) -> List<F64> {
+  if order == 0 { return [] }
+
+  shorter = plain_coefficients(values, order - 1)
+  mean = values.sum() / F64(values.size)
+  var products = 0.0, squares = 0.0
+  for t in order..values.size {
+    var forward = values[t] - mean, backward = values[t - order] - mean
+    for i, coefficient in shorter {
+      forward -= coefficient * (values[t - 1 - i] - mean)
+      backward -= coefficient * (values[t - order + 1 + i] - mean)
     }
+
+    products += forward * backward
+    squares += forward * forward + backward * backward
   }
 
-  coefficients = List.filled_by(order, i => rows[i][order] / rows[i][i])
-  var variance = covariances[0]
-  for i, coefficient in coefficients { variance -= coefficient * covariances[i + 1] }
-  PlainFit { coefficients, shock: variance.sqrt() }
+  partial = 2.0 * products / squares
+  List.filled_by(order - 1, i => shorter[i] - partial * shorter[order - 2 - i]) + [partial]
 }
