@@ -52,7 +52,7 @@ Every failure is a `noise.Problem`. If a chunk would reach a value that's too la
 A sum of all four kinds takes about 30 ns a value in chunks of 1000, or 125 ns one at a time. A later version of Stet may change the last digits of `normal()`, and so of a Stream. A Shaper doesn't use it.
 
 ## Fitting
-`fit(recording, max_order = none, score = :bic, last_lag = none)` uses Burg's method for each order up to `max_order`, which for n values is `10 * log10(n)` by default. It keeps the order with the lowest score, and the shortest of those that tie. The score is
+`fit(recording, max_order = none, score = :bic, last_lag = none)` uses Burg's method for each order up to `max_order`, which for n values is by default the smaller of `10 * log10(n)` and `n / 3`, rounded down. It keeps the order with the lowest score, and the shortest of those that tie. The score is
 
     n * ln(the share of the variance that the order leaves unexplained) + penalty * order
 
@@ -65,7 +65,7 @@ Burg's method takes out the mean. For order p, it pairs the forward errors of or
 | `part`, `mean` | Give these to a Stream or a Shaper, for noise with the recording's mean and variance. |
 | `order()`, `coefficients`, `shock` | The autoregression that was chosen. |
 | `scores` | The score of each order, from 0 up. |
-| `correlations.recorded`, `correlations.fitted` | The correlations of the recording and of the fit, at lags 0 to `last_lag`. By default that's at least twice `max_order`, if the recording is long enough. |
+| `correlations.recorded`, `correlations.fitted` | The correlations of the recording and of the fit, at lags 0 to `last_lag`. By default that's twice the larger of `max_order` and `10 * log10(n)` rounded down, or n - 1 if that's less. |
 | `correlations.largest_gap`, `correlations.rms_gap` | How far apart those are. Every lag from 1 counts, and they needn't agree even up to the fit's order. |
 
 A fit stops at the first order whose errors are so small that rounding could sway its score, and leaves that order out unless it's exact. **It's exact if its partial correlation is within 1e-13 of 1 or -1, and is then taken to be just that far inside.** So an exact order multiplies the unexplained share by 2e-13, its score is finite, and its shock is under 4.5e-7 of the recording's deviation.
@@ -83,6 +83,7 @@ A fit is always stable, so remove a trend first if you don't want it imitated as
 - The step that's used for an unstable drift adds to its shock each coefficient times the value that many steps back, for any number of coefficients. That a stream gives it your coefficients and shock, and uses its answer, is only tested.
 - The step that's used for a stable autoregression runs every stage of its filter, and updates all of its memory. That a stream takes this step, and that it gives your formula, is only tested.
 - No score in a fit's `scores` is lower than its order's, and no shorter order's is equal. Working out the scores is only tested.
+- A fit scores no order above your `max_order`, or above a third of the recording's length if you give none.
 - A fit's `correlations.fitted` are worked out from the same filter that's in its `part`, and that has the fit's order. Working them out is only tested.
 - A recording that's too short, constant or not finite is refused, and no other is.
 

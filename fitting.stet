@@ -42,11 +42,11 @@ pub data Correlations {
 pub fn Fit.order(self) -> Size { @coefficients.size }
 
 // Fits each order up to `max_order` by Burg's method, and keeps the one with the lowest score, or
-// the shortest of those that tie. For n values, `max_order` is 10 * log10(n) by default, and no
-// order above n - 1 is tried.
+// the shortest of those that tie. For n values, `max_order` is 10 * log10(n) by default, or n / 3
+// if that's less, since the method overfits a very short recording. No order above n - 1 is tried.
 //
 // The correlations are compared up to `last_lag`, which has to be less than n. By default that's
-// twice the larger of `max_order` and its default, or n - 1 if that's less.
+// twice the larger of `max_order` and 10 * log10(n), or n - 1 if that's less.
 pub fn fit(
   recording: [F64],
   max_order: Size? = none,
@@ -54,6 +54,9 @@ pub fn fit(
   last_lag: Lag? = none,
 ) -> Fit fails Problem {
   claim if succeeds { is_best(result.order(), result.scores) }
+  claim if succeeds {
+    result.scores.size - 1 <= (max_order else (recording.size / 3))
+  }
 
   // The fitted correlations are those of the very filter that the fit hands out.
   claim if succeeds {
@@ -74,8 +77,8 @@ pub fn fit(
   if recording.size <= (last_lag else 1) { fail :too_short }
   centered = Centered.of(recording) else fail :constant
 
-  usual_order = default_max_order(recording.size)
-  longest = min(max_order else usual_order, recording.size - 1)
+  usual_order = usual_max_order(recording.size)
+  longest = min(max_order else min(usual_order, recording.size / 3), recording.size - 1)
   compared = last_lag else min(2 * max(longest, usual_order), recording.size - 1)
 
   rotations = burg.rotations_for(recording, centered.offsets, longest)
@@ -92,7 +95,7 @@ pub fn fit(
   }
 }
 
-fn default_max_order(count: Size) -> Lag {
+fn usual_max_order(count: Size) -> Lag {
   (10.0 * F64(count).log10()).to_int(low: 1) else panic("a recording has at least two values")
 }
 

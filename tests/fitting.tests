@@ -57,6 +57,20 @@ test "a small recording, worked by hand" {
   expect_near([report.largest_gap, report.rms_gap], [5.0 / 18.0, 5.0 / 18.0])
 }
 
+test "by default, a short recording's orders stop at a third of its length, but its lags don't" {
+  recording = [0.0, 3.0, 5.0, 4.0, 1.0, -3.0, -5.0, -4.0, -2.0, 1.0]
+  fitted = fit(recording)
+  expect_near(fitted.scores, [0.0, -5.305091, -31.970316, -30.606497])
+  expect_near(fitted.coefficients, [1.439285, -0.972008])
+  expect fitted.shock.is_near(0.522909, 1e-6)
+  expect fitted.correlations.recorded.size == 10 and fitted.correlations.fitted.size == 10
+
+  longer = fit(recording, max_order: 5)
+  expect_near(longer.scores, fitted.scores + [-30.517892, -29.653068])
+  expect longer.coefficients == fitted.coefficients and longer.shock == fitted.shock
+  expect longer.correlations == fitted.correlations
+}
+
 test "an order whose pairs are all zeros has no partial correlation, and isn't scored" {
   (unit, level) = each((1.0, 0.0), (0.1, 0.7))
   blip = [0.0, 1.0, 0.0, -1.0, 0.0, 0.0, 0.0].map(value => level + unit * value)
@@ -100,7 +114,10 @@ test "the orders that it tries" {
   expect fit(hiss).scores.size == 21
   expect fit(hiss, max_order: 0).scores == [0.0]
   expect fit(hiss, max_order: 5000).scores.size == 100
-  expect fit(hiss[..2]).scores.size == 2
+  expect fit(hiss[..2]).scores.size == 1
+  expect fit(hiss[..2], max_order: 1).scores.size == 2
+  expect fit(hiss[..47]).scores.size == 16
+  expect fit(hiss[..48]).scores.size == 17
   expect fit(hiss[..99]).scores.size == 20
   expect fit(hourly_readings(1000)).scores.size == 44
 }
