@@ -11,9 +11,10 @@
 3. Coefficients that would blow up, or that add up to 1 as I wrote them, are refused, unless I declared that part as drift.
 4. Pink noise has the same power in each of its octaves.
 5. A fit takes the order with the lowest score, and the shorter one on a tie.
-6. The correlations that a fit reports are those of my recording, and of the noise that the fit makes.
+6. Every usable recording gets a fit with finite scores, whose noise stays settled. The correlations that it reports are those of my recording, and of that noise.
 7. I'm never handed an infinity or a NaN as noise, and a call that fails leaves my stream as it was.
 8. `draws_needed(count)` draws give me just `count` values.
+9. A save from an earlier version goes on with the very values that it would have given.
 
 ## Other rules
 - The parts take turns at one sequence of random numbers, so adding or reordering parts changes the values of the others.

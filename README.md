@@ -70,7 +70,7 @@ Burg's method takes out the mean. For order p, it pairs the forward errors of or
 
 A fit stops at the first order whose errors are so small that rounding could sway its score, and leaves that order out unless it's exact. **It's exact if its partial correlation is within 1e-13 of 1 or -1, and is then taken to be just that far inside.** So an exact order multiplies the unexplained share by 2e-13, its score is finite, and its shock is under 4.5e-7 of the recording's deviation.
 
-A fit is always stable, so remove a trend first if you don't want it imitated as slow wandering. A million values take about 0.15 s to fit, and ten million take two or three seconds. A recording with next to no noise is fitted with 32 digits, which can take ten to twenty times as long.
+A fit's part is always stable, so remove a trend first if you don't want it imitated as slow wandering. A million values take about 0.15 s to fit, and ten million take two or three seconds. A recording with next to no noise is fitted with 32 digits, which can take ten to twenty times as long.
 
 ## What's proved
 - Any parts can be mixed: a shaper or a stream is refused just when it has no parts, or its mean isn't finite.
@@ -103,4 +103,5 @@ The proofs don't cover running out of memory, which stops the program if you ask
 - A fit's coefficients, scores and correlations agree with a slow textbook version, and with the noise that the fit makes, trying orders up to 60 and lags up to 150.
 - A fit finds the shock that went into noise that was smoothed up to four times, to within 5% from 10,000 values.
 - For smooth or repeating recordings with little or no noise, a fit's scores are within 0.2 of a version that has 32 digits, trying orders up to 20. An exact order is scored by its own rule.
-- A damaged save is refused, and a save from the package's first version still resumes.
+- A fit's scores are finite, and its noise stays settled with the correlations that it reports, even for short patterns that it predicts exactly.
+- A damaged save is refused, and saves from the package's earlier versions go on with the same values.

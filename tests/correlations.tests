@@ -76,3 +76,40 @@ test "any recording is refused, or gets a fit whose numbers are all finite" (rec
   expect numbers.all(number => number.is_finite())
   expect fitted.correlations.rms_gap <= 2.0
 }
+
+fn expect_settled_as_reported(recording: [F64], max_order: Size) {
+  fitted = fit(recording, max_order)
+  expect fitted.scores.all(score => score.is_finite())
+
+  variance = plain_covariance(recording, 0)
+  reported = fitted.correlations.fitted
+  weights = draw_weights([fitted.part], reported.size + 30)
+  for t in [0, 1, 30] {
+    for lag, correlation in reported {
+      expect (math.dot(weights[t], weights[t + lag]) / variance).is_near(correlation, 1e-10)
+    }
+  }
+}
+
+// With so few levels, many patterns are predicted exactly, or leave nothing to pair.
+type Level = Int where -2 <= it <= 2
+type Pattern = List<Level> where 2 <= it.size <= 8
+type Repeats = Int where 1 <= it <= 6
+
+test "even at the edge of stability, a fit's noise stays settled, and is as reported" (
+  pattern: Pattern,
+  repeats: Repeats,
+  max_order: u8,
+) {
+  if pattern.all(level => level == pattern[0]) { return }
+
+  recording = List.filled_by(repeats * pattern.size, t => F64(pattern[t % pattern.size]))
+  expect_settled_as_reported(recording, max_order)
+}
+
+test "so is that of a fit whose coefficients would be refused" {
+  ramp = List.filled_by(20_000, i => F64(i))
+  fitted = fit(ramp, max_order: 20)
+  expect autoregression(fitted.shock, fitted.coefficients) fails :unstable
+  expect_settled_as_reported(ramp, max_order: 20)
+}

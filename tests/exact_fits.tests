@@ -7,7 +7,7 @@ fn repeated(pattern: [F64]) -> List<F64> { List.filled_by(100, t => pattern[t % 
 
 fn expect_exact_fit(pattern: [F64], coefficients: [F64]) {
   // Rounding spoils the last two, as it would most real recordings.
-  (unit, level) = each((1.0, 0.0), (0.1, 0.7), (0.3, -21.3))
+  (unit, level) = each((1.0, 0.0), (1e300, 0.0), (1e-300, 0.0), (0.1, 0.7), (0.3, -21.3))
   fitted = fit(repeated(pattern).map(value => level + unit * value))
   expect fitted.order() == coefficients.size and fitted.scores.size == coefficients.size + 1
   for i, coefficient in coefficients { expect fitted.coefficients[i].is_near(coefficient, 1e-6) }
