@@ -68,7 +68,7 @@ Burg's method takes out the mean. For order p, it pairs the forward errors of or
 | `correlations.recorded`, `correlations.fitted` | The correlations of the recording and of the fit, at lags 0 to `last_lag`. By default that's twice the larger of `max_order` and `10 * log10(n)` rounded down, or n - 1 if that's less. |
 | `correlations.largest_gap`, `correlations.rms_gap` | How far apart those are. Every lag from 1 counts, and they needn't agree even up to the fit's order. |
 
-A fit stops at the first order whose errors are so small that rounding could sway its score, and leaves that order out unless it's exact. **It's exact if its partial correlation is within 1e-13 of 1 or -1, and is then taken to be just that far inside.** So an exact order multiplies the unexplained share by 2e-13, its score is finite, and its shock is under 4.5e-7 of the recording's deviation.
+A fit stops at the first order whose errors are so small that rounding could sway its score, and leaves that order out unless it's exact. **Such an order is exact if its partial correlation is within 1e-13 of 1 or -1, and is then taken to be just that far inside.** So an exact order multiplies the unexplained share by 2e-13, its score is finite, and its shock is under 4.5e-7 of the recording's deviation.
 
 A fit's part is always stable, so remove a trend first if you don't want it imitated as slow wandering. A million values take about 0.15 s to fit, and ten million take two or three seconds. A recording with next to no noise is fitted with 32 digits, which can take ten to twenty times as long.
 
