@@ -4,6 +4,7 @@
 - **What is "the same random input"?** Both readings are offered: the caller's own numbers (`Shaper`), and a seed (`Stream`).
 - **Which score chooses the order?** The spec only says that it's stated. It's BIC, or AIC on request.
 - **Where exactly does "blow up" begin?** The owner has ruled on coefficients that add up to 1. Others, such as `[-0.7, 0.3]`, are also meant never to fade, and as floats are a hair inside the edge. So coefficients are also refused if a disturbance would fade by less than one part in a billion at each step.
+- **Is a drift of `[1, 0]` the plain random walk?** It makes the same noise, but only `[1]` is named. So it gets no predicted Allan deviation, and nor does another unstable drift whose shock is 0.
 
 ## Rules that must always hold
 1. The same random input gives me the same values, to the last bit, however I cut it into chunks and wherever I save and resume.
@@ -15,14 +16,21 @@
 7. I'm never handed an infinity or a NaN as noise, and a call that fails leaves my stream as it was.
 8. `draws_needed(count)` draws give me just `count` values.
 9. A save from an earlier version goes on with the very values that it would have given.
+10. The predicted Allan deviation is that of the noise that the parts really make, from their first value on.
+11. Every usable recording gets a sensor fit with finite scores, whose fitted deviations are the prediction for the parts that it hands me.
+12. A sensor fit gives each mix its lowest score, to within 0.001. It takes the mix with the lowest, and the earlier one on a tie.
+13. An Allan deviation or a size that's too large to hold fails as an overflow.
 
 ## Other rules
 - The parts take turns at one sequence of random numbers, so adding or reordering parts changes the values of the others.
 - A size or a shock of 0 is allowed, and gives a silent part. An empty list of parts is refused.
 - A drift that starts from zeros takes its first step before its first value.
-- A recording that has fewer than 2 values, never varies or holds a value that isn't finite is refused. So is a `last_lag` that it's too short for.
+- `fit` refuses a recording that has fewer than 2 values, never varies or holds a value that isn't finite. It also refuses a `last_lag` that it's too short for.
 - If the errors that an order would pair are all zeros, or only rounding, it has no partial correlation. It isn't scored, and no longer order is tried.
 - A fit's `part` is always usable, even when its `coefficients` are so near the edge that `autoregression` would refuse them.
+- A sensor fit's first span is bad if it's under 1. One that's too large makes the recording too short.
+- A sensor fit reports the count of octaves that it tried, even if pink is left out, and doesn't round an odd one up.
+- An Allan deviation or a size that's too small to hold is rounded, perhaps to 0. A sensor fit's scores and largest gap are from before that rounding.
 
 The owner has decided these:
 - There's no hidden warm-up for draws that aren't normal. With draws of ±1, `autoregression(1.0, [0.999])` always starts near ±22.
