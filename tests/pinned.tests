@@ -1,0 +1,24 @@
+// Values from before the package had sensor fits. The draws don't come from `normal()`, whose last
+// digits may change.
+
+import crc
+import noise { Shaper, autoregression, drift, fit, pink, white }
+import random
+
+fn values_of(parts: [noise.Part]) -> List<F64> {
+  var shaper = Shaper(parts), generator = random.new(1)
+  shaper.shape(List.filled_by(shaper.draws_needed(500), _ => generator.float() - 0.5))
+}
+
+fn checksum(values: [F64]) -> u32 {
+  var written = List<u8>()
+  for value in values { written.put_le64(value.bits()) }
+  crc.crc32(0, written)
+}
+
+test "parts and fits give the very values that they used to" {
+  recording = values_of([white(0.3), drift(0.01), autoregression(0.7, [1.2, -0.9, 0.1])])
+  expect checksum(recording) == 0x6831c013
+  expect checksum(values_of([fit(recording).part])) == 0x20eef1c2
+  expect checksum(values_of(List.filled_by(40, i => pink(0.5, i + 1)))) == 0x8244a596
+}
