@@ -3,7 +3,7 @@
 
 pub module
 
-part parts, shaper, stream, chunking, counting, saving, fitting
+part parts, shaper, stream, chunking, counting, saving, fitting, allan
 
 // Why a part, a stream or a call was refused.
 pub type Problem =
@@ -18,6 +18,7 @@ pub type Problem =
   | too_short
   | constant
   | too_many_draws
+  | bad_span
 
 Problem is Shown {
   fn text(self) -> Text {
@@ -33,12 +34,18 @@ Problem is Shown {
       :too_short => "a recording needs at least 2 values, and more than `last_lag`"
       :constant => "the recording never varies, so it has no correlations"
       :too_many_draws => "that many values take more draws than an Int can count"
+      :bad_span => "a span has to be at least 1, and at most half of a recording"
     }
   }
 }
 
 fn check_finite(numbers: [F64]) fails Problem {
   if numbers.find_where(number => not number.is_finite()) is some(index) { fail :not_finite(index) }
+}
+
+fn unless_overflowed(answer: F64) -> F64 fails Problem {
+  if not answer.is_finite() { fail :overflow }
+  answer
 }
 
 spec fn are_finite(numbers: [F64]) -> Bool {

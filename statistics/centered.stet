@@ -47,7 +47,7 @@ pub fn wide_offsets(recording: [F64]) -> List<Wide> {
   offsets
 }
 
-fn largest_size(values: [F64]) -> F64 {
+pub fn largest_size(values: [F64]) -> F64 {
   var largest = 0.0
   for value in values { largest = max(largest, value.abs()) }
   largest

@@ -65,3 +65,8 @@ pub fn adding_up_to(sum: F64, order: Size, seed: Int) -> List<F64> {
 
 // A fit of ten million values tries orders up to 70.
 pub type Order = Int where 1 <= it <= 80
+
+// Says whether `found` is off by no more than that share of `expected`.
+pub fn is_within(share: F64, found: F64, expected: F64) -> Bool {
+  found.is_near(expected, share * expected.abs())
+}
