@@ -19,6 +19,7 @@ pub type Problem =
   | constant
   | too_many_draws
   | bad_span
+  | unpredictable_drift
 
 Problem is Shown {
   fn text(self) -> Text {
@@ -35,6 +36,8 @@ Problem is Shown {
       :constant => "the recording never varies, so it has no correlations"
       :too_many_draws => "that many values take more draws than an Int can count"
       :bad_span => "a span has to be at least 1, and at most half of a recording"
+      :unpredictable_drift =>
+        "no unstable drift but the plain random walk has a predicted Allan deviation"
     }
   }
 }

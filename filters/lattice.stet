@@ -2,7 +2,9 @@
 // rounding, it gives the same values as the usual weighted sum of earlier ones.
 
 import bytes { Bytes }
+import ./allan
 import ./rotation { Rotation }
+import ./wide { Wide }
 
 // `memory[0]` is the latest value. Each later cell is the part of an earlier value that the values
 // since then don't account for, scaled to a variance of 1.
@@ -29,6 +31,26 @@ pub fn Lattice.correlations(self, last_lag: Size) -> List<F64> {
   var echo = Lattice { rotations: @rotations, memory }, correlations: List<F64> = [1.0]
   for _ in 0..last_lag { correlations.push(echo.step(0.0)) }
   correlations
+}
+
+pub fn Lattice.allan_variance(self, span: Int) -> F64 {
+  require span >= 1
+
+  // With no memory, it's white noise.
+  if @rotations.is_empty() { return 1.0 / F64(span) }
+
+  rotations = @rotations.map(rotation => rotation.widened())
+  weights = List.filled_by(rotations.size, i => Wide { high: if i == 0 { 1.0 } else { 0.0 } })
+  allan.expected_variance(weights, span, (edit memory) => {
+    var value = Wide { high: 0.0 }
+    for i in reverse 0..memory.size {
+      (forward, backward) = rotations[i].apply(value, memory[i])
+      if i + 1 < memory.size { memory[i + 1] = backward }
+      value = forward
+    }
+
+    memory[0] = value
+  })
 }
 
 pub fn Lattice.draws_to_settle(self) -> Size { @rotations.size - @memory.size }

@@ -6,7 +6,9 @@
 
 import bytes { Bytes }
 import math
+import ./allan
 import ./rotation { Rotation }
+import ./wide { Wide }
 
 // The slowest pole of 40 octaves is 5e-13 from 1, and an F64 can't place one much nearer
 // accurately.
@@ -73,6 +75,24 @@ fn polynomial(roots: [F64], delay: F64) -> F64 {
 
 // This form keeps its digits when both are near 1.
 fn one_minus_product(a: F64, b: F64) -> F64 { (1.0 - a) + a * (1.0 - b) }
+
+pub fn PinkChain.allan_variance(self, span: Int) -> F64 {
+  require span >= 1
+
+  rotations = @stages.map(stage => stage.rotation.widened())
+  allan.expected_variance(
+    @stages.map(stage => Wide { high: stage.weight }),
+    span,
+    (edit memory) => {
+      var input = Wide { high: 0.0 }
+      for i in 0..memory.size {
+        (kept, passed_on) = rotations[i].apply(input, memory[i])
+        memory[i] = kept
+        input = passed_on
+      }
+    },
+  )
+}
 
 pub fn PinkChain.draws_to_settle(self) -> Size { @stages.size - @memory.size }
 

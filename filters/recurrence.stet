@@ -15,6 +15,10 @@ pub fn Recurrence.new(coefficients: [F64]) -> Recurrence {
   Recurrence { coefficients, past: List.filled(coefficients.size, 0.0) }
 }
 
+pub fn Recurrence.is_plain_walk(self) -> Bool {
+  @coefficients.size == 1 and @coefficients[0] == 1.0
+}
+
 pub fn Recurrence.step(edit self, shock: F64) -> F64 {
   claim identical(result, weighted_sum(shock, old @coefficients, old @past))
 

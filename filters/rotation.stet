@@ -4,8 +4,26 @@
 // of rotations, the long-run state is just one fresh random number in each memory cell. And since a
 // rotation adds no energy, rounding a filter's angles can't make it blow up.
 
+import ./wide { Wide }
+
 pub data Rotation { sine: F64, cosine: F64 }
 
 pub fn Rotation.apply(self, input: F64, memory: F64) -> (F64, F64) {
   (@cosine * input + @sine * memory, @cosine * memory - @sine * input)
+}
+
+// A Rotation with 32 digits.
+pub type WideRotation { sine: Wide, cosine: Wide }
+
+// The squares of a rounded sine and cosine don't quite add up to 1. That's put right here, since it
+// can be more than all that a smooth filter's value changes by in a step.
+pub fn Rotation.widened(self) -> WideRotation {
+  (sine, cosine) = (Wide { high: @sine }, Wide { high: @cosine })
+  excess = sine.times(sine).plus(cosine.times(cosine)).minus(Wide { high: 1.0 })
+  correction = Wide { high: 1.0 }.minus(excess.times(Wide { high: 0.5 }))
+  WideRotation { sine: sine.times(correction), cosine: cosine.times(correction) }
+}
+
+pub fn WideRotation.apply(self, input: Wide, memory: Wide) -> (Wide, Wide) {
+  (@cosine.times(input).plus(@sine.times(memory)), @cosine.times(memory).minus(@sine.times(input)))
 }
