@@ -9,14 +9,19 @@
 import ./wide { Wide }
 
 const zero = Wide { high: 0.0 }
-
-// An echo that's this faint is far below the last of those digits.
-const faded = 1e-60
+const one = Wide { high: 1.0 }
+const two = Wide { high: 2.0 }
 
 pub fn expected_variance(weights: [Wide], span: Int, fade: fn(edit [Wide])) -> F64 {
   require span >= 1
 
-  half_square = by_steps(weights, span, fade)
+  // Up to here, a step for each lag costs less than a product of matrices for each doubling.
+  is_short = span <= weights.size * weights.size
+  half_square = if is_short {
+    by_steps(weights, span, fade)
+  } else {
+    by_doubling(weights, span, fade)
+  }
 
   // A variance that's 0 to 32 digits could be rounded to either side of it.
   max(half_square.high, 0.0) / F64(span).powi(2)
@@ -27,7 +32,7 @@ fn by_steps(weights: [Wide], span: Int, fade: fn(edit [Wide])) -> Wide {
   var memory = copy weights, total = dot(weights, weights).times(Wide { high: F64(span) })
   for lag in 1..2 * span {
     fade(edit memory)
-    if memory.all(cell => cell.high.abs() < faded) { break }
+    if memory.all(has_faded) { break }
 
     pairs_within_sums = 2 * max(span - lag, 0)
     pairs_across_sums = min(lag, 2 * span - lag)
@@ -36,6 +41,70 @@ fn by_steps(weights: [Wide], span: Int, fade: fn(edit [Wide])) -> Wide {
   }
 
   total
+}
+
+// Returns the same, by building the span up from its binary digits.
+fn by_doubling(weights: [Wide], span: Int, fade: fn(edit [Wide])) -> Wide {
+  var sum = Sum.empty(weights.size)
+  for digit in reverse 0..span.bit_width() {
+    sum.double()
+    if ((span >> digit) & 1) == 1 { sum.add_a_value(weights, fade) }
+  }
+
+  sum.variance.minus(sum.covariance_with_next())
+}
+
+// What's known about the sum of a run of values.
+type Sum {
+  variance: Wide,
+  // Its covariance with each cell of the memory, just before the run and just after it.
+  before: List<Wide>,
+  after: List<Wide>,
+  // For each cell, the memory that a lone 1 there fades to during the run.
+  echoes: List<List<Wide>>,
+}
+
+fn Sum.empty(cells: Size) -> Sum {
+  zeros = List.filled(cells, zero)
+  var echoes = List.filled(cells, zeros)
+  for cell in 0..cells { echoes[cell][cell] = one }
+  Sum { variance: zero, before: zeros, after: zeros, echoes }
+}
+
+fn Sum.covariance_with_next(self) -> Wide { dot(@after, @before) }
+
+fn Sum.double(edit self) {
+  @variance = @variance.plus(@covariance_with_next()).times(two)
+  add_multiple(edit @before, one, @echoes.map(echo => dot(echo, @before)))
+  add_multiple(edit @after, one, @echo_of(@after))
+  @echoes = @echoes.map(echo => @echo_of(echo))
+}
+
+fn Sum.add_a_value(edit self, weights: [Wide], fade: fn(edit [Wide])) {
+  @variance = @variance.plus(dot(weights, weights)).plus(dot(weights, @before).times(two))
+  add_multiple(edit @after, one, @echo_of(weights))
+  for edit echo in @echoes { fade(edit echo) }
+  add_multiple(edit @before, one, @echoes.map(echo => dot(echo, weights)))
+}
+
+// Returns what a memory fades to during the run. A long season's echoes are nearly all zeros, so
+// skipping those saves most of the work.
+fn Sum.echo_of(self, memory: [Wide]) -> List<Wide> {
+  var echo = List.filled(memory.size, zero)
+  for i, cell in memory {
+    if not has_faded(cell) { add_multiple(edit echo, cell, @echoes[i]) }
+  }
+
+  echo
+}
+
+// What's this faint is far below the last of the 32 digits.
+fn has_faded(cell: Wide) -> Bool { cell.high.abs() < 1e-60 }
+
+fn add_multiple(edit totals: [Wide], factor: Wide, terms: [Wide]) {
+  require totals.size == terms.size
+
+  for i in 0..totals.size { totals[i] = totals[i].plus(factor.times(terms[i])) }
 }
 
 fn dot(a: [Wide], b: [Wide]) -> Wide {

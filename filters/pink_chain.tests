@@ -75,3 +75,31 @@ test "below its octaves, the spectrum levels off" {
   lowest = pi * (-F64(octaves)).exp2()
   expect (power_at(chain, 0.0) / power_at(chain, lowest / 128.0)).is_near(1.0, 0.01)
 }
+
+// Sums the spectrum through the response of a difference of means. Past that response's first 50
+// ripples, their mean is used.
+fn allan_variance_from_spectrum(chain: PinkChain, span: F64) -> F64 {
+  fast = 100.0 * pi / span
+  rippling = integral(1e-3 / span, fast, 3000, angle => {
+    power_at(chain, angle) * (span * angle / 2.0).sin().powi(4) / (angle / 2.0).sin().powi(2)
+  })
+
+  rest =
+    integral(fast, pi, 300, angle => power_at(chain, angle) * 0.375 / (angle / 2.0).sin().powi(2))
+  2.0 * (rippling + rest) / (pi * span * span)
+}
+
+fn integral(low: F64, high: F64, steps: Size, height: fn(F64) -> F64) -> F64 {
+  step = (high / low).ln() / F64(steps)
+  angles = List.filled_by(steps, i => low * ((F64(i) + 0.5) * step).exp())
+  angles.sum(angle => height(angle) * angle * step)
+}
+
+test "at spans that are too long to run, the Allan variance agrees with the spectrum" {
+  chain = PinkChain(each(8, 24, 40))
+  span = each(1000, 1_234_567, 987_654_321_987)
+  expect (chain.allan_variance(span) / allan_variance_from_spectrum(chain, F64(span))).is_near(
+    1.0,
+    1e-4,
+  )
+}

@@ -1,6 +1,8 @@
 import math
 import noise { Part, autoregression, drift, fit, pink, predicted_allan_deviation, white }
-import ./helpers { Kinds, Order, adding_up_to, draw_weights, is_within, normal_draws, parts_of }
+import ./helpers {
+  Kinds, Order, adding_up_to, draw_weights, is_within, normal_draws, parts_of, seasonal,
+}
 
 // Works out the expected Allan deviation at one starting point from what a real Shaper does with
 // each draw.
@@ -50,6 +52,45 @@ test "it goes for fits whose Allan deviation is next to nothing beside their siz
 
   // The noise's own rounding is a millionth of the faint draws.
   expect_real_deviations([fit(recording).part], 1e-5)
+}
+
+// The textbook formula for `autoregression(1.0, [a])`. It loses digits at spans within its memory.
+fn first_order_deviation(a: F64, span: Int) -> F64 {
+  m = F64(span)
+  left = a.pow(m)
+  half_square = m * (1.0 + a) / (1.0 - a) - a * (1.0 - left) * (3.0 - left) / (1.0 - a).powi(2)
+  (half_square / ((1.0 - a) * (1.0 + a))).sqrt() / m
+}
+
+test "an autoregression of order 1 follows its formula, out to the longest span" {
+  a = each(0.5, 0.999, -0.999, 0.999999998, -0.999999998)
+  span = each(100_000_000, 1_234_567_891, 1 << 40, Int.max_value())
+  predicted = predicted_allan_deviation([autoregression(1.0, [a])], span)
+  expect is_within(1e-12, predicted, first_order_deviation(a, span))
+}
+
+test "over whole seasons, a season is the mean of that many autoregressions of order 1" {
+  seasons = each(1, 9, 1001, 1_000_000_000_000)
+  predicted = predicted_allan_deviation([autoregression(1.0, seasonal(168, 0.999))], 168 * seasons)
+  expect is_within(1e-9, predicted, first_order_deviation(0.999, seasons) / (168.0).sqrt())
+}
+
+test "far beyond its memory, any autoregression is like white noise" {
+  part = autoregression(0.3, adding_up_to(0.99, each(2, 7, 30), seed: 1))
+  expect is_within(1e-12, predicted_allan_deviation([part], 1_000_000_000_000_000_000), 30e-9)
+}
+
+type Period = Int where 2 <= it <= 6
+
+test "a fit at the edge of stability has a prediction at every span, which its size bounds" (
+  pattern: [i8; 6],
+  period: Period,
+  shift: u8,
+) {
+  recording = List.filled_by(60, t => F64(pattern[t % period]) + 0.1 * F64(t % period))
+  part = fit(recording, max_order: 8).part
+  predicted = predicted_allan_deviation([part], Int.max_value() >> (shift % 63))
+  expect 0.0 < predicted < 129.0 * (2.0).sqrt()
 }
 
 test "white noise, a walk and an autoregression, alone and together" {
