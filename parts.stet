@@ -26,6 +26,17 @@ pub fn pink(size: F64, octaves: Int = 16) -> Part fails Problem {
   Part { scale: size, filter: :pink(PinkChain(Octaves.of(octaves) else fail :bad_octaves)) }
 }
 
+// The same noise as `pink`, sized by its floor, which is where its Allan deviation is flat.
+pub fn pink_with_floor(floor: F64, octaves: Int = 16) -> Part fails Problem {
+  // It has the refusals of `pink`, and otherwise only fails if its size is too large to hold.
+  claim if pink(floor, octaves) fails problem { fails own and own == problem }
+  claim if pink(floor, octaves) returns _ { succeeds or fails :overflow }
+
+  check_size(floor)
+  chain = PinkChain(Octaves.of(octaves) else fail :bad_octaves)
+  Part { scale: unless_overflowed(floor / chain.floor()), filter: :pink(chain) }
+}
+
 // Each value is `coefficients[0]` times the last one, plus `coefficients[1]` times the one before,
 // and so on, plus a fresh random number whose standard deviation is `shock`. It fails with
 // :unstable if the values would have no long-run state.

@@ -20,6 +20,10 @@ pub type Octaves = Int where 1 <= it <= max_octaves
 const top_pole = -0.546
 const top_zero = -0.591
 
+// The Allan deviation at span 1 is this many times the floor. It comes from the top octaves, so
+// that's the same for any count of them.
+const span_one_over_floor = 1.0895
+
 data Stage { rotation: Rotation, weight: F64 }
 
 pub type PinkChain { stages: List<Stage>, memory: List<F64> } where memory.size <= stages.size
@@ -75,6 +79,9 @@ fn polynomial(roots: [F64], delay: F64) -> F64 {
 
 // This form keeps its digits when both are near 1.
 fn one_minus_product(a: F64, b: F64) -> F64 { (1.0 - a) + a * (1.0 - b) }
+
+// Returns the level at which the Allan deviation is flat.
+pub fn PinkChain.floor(self) -> F64 { @allan_variance(1).sqrt() / span_one_over_floor }
 
 pub fn PinkChain.allan_variance(self, span: Int) -> F64 {
   require span >= 1

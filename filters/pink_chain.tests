@@ -103,3 +103,13 @@ test "at spans that are too long to run, the Allan variance agrees with the spec
     1e-4,
   )
 }
+
+test "the floor's square is twice each octave's power, to within 5%" {
+  octaves = each(1..=max_octaves)
+  chain = PinkChain(octaves)
+  for octave in 0..octaves {
+    top = pi * (-F64(octave)).exp2()
+    power = integral(top / 2.0, top, 16, angle => power_at(chain, angle)) / pi
+    expect (chain.floor().powi(2) / (2.0 * power)).is_near(1.0, 0.05)
+  }
+}

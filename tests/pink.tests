@@ -1,6 +1,6 @@
 import math { pi }
-import noise { Shaper, pink }
-import ./helpers { draw_weights }
+import noise { Shaper, pink, pink_with_floor, predicted_allan_deviation }
+import ./helpers { draw_weights, is_within, normal_draws }
 
 // Returns what a single draw of 1 adds to the values from then on.
 fn impulse_response(octaves: Int, count: Size) -> List<F64> {
@@ -46,4 +46,33 @@ test "it has its size, and its long-run covariances, from the first value" {
 test "a bad size or count of octaves is refused" {
   expect pink(-1.0) fails :bad_size
   expect pink(1.0, each(-1, 0, 41)) fails :bad_octaves
+}
+
+test "a bad floor or count of octaves is refused, as is a floor whose noise is too large" {
+  expect pink_with_floor(each(-1.0, F64.nan(), F64.infinity())) fails :bad_size
+  expect pink_with_floor(1.0, each(-1, 0, 41)) fails :bad_octaves
+  expect pink_with_floor(1e308) fails :overflow
+  expect predicted_allan_deviation([pink_with_floor(0.0)], 8) == 0.0
+}
+
+test "pink with a floor is the usual pink noise, with 16 octaves by default" {
+  var by_floor = Shaper([pink_with_floor(0.3147)]), by_size = Shaper([pink(1.0, 16)])
+  draws = normal_draws(100, seed: 1)
+  values = by_floor.shape(draws)
+  for t, value in by_size.shape(draws) { expect is_within(1e-3, values[t], value) }
+}
+
+test "pink with a floor of 0.1 is predicted there" {
+  (octaves, longest) = each((16, 16_384), (40, 1_000_000))
+  for span in [8, 11, 1000, 16_384, longest] {
+    expect 0.099 < predicted_allan_deviation([pink_with_floor(0.1, octaves)], span) < 0.101
+  }
+}
+
+test "the prediction is within 1% of the floor, from span 8 to 2^(octaves - 2)" {
+  octaves = each(5..=40)
+  part = pink_with_floor(3.0, octaves)
+  for span in [8, (1 << (octaves / 2)) + 4, (1 << (octaves - 3)) + 4, 1 << (octaves - 2)] {
+    expect is_within(0.01, predicted_allan_deviation([part], span), 3.0)
+  }
 }
