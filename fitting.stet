@@ -12,7 +12,15 @@ import ./statistics/burg
 //     n * ln(the share of the variance that it leaves unexplained) + penalty * order
 //
 // where the penalty is ln(n) for :bic, and 2 for :aic. So order 0 scores 0, and lower is better.
+// A sensor fit has the same penalty for each of its parts.
 pub type Score = bic | aic
+
+fn Score.penalty(self, count: Size) -> F64 {
+  match self {
+    :bic => F64(count).ln()
+    :aic => 2.0
+  }
+}
 
 pub type Fit {
   // This starts settled, with the recording's variance. Its mean is 0, so give `mean` to the
@@ -83,7 +91,7 @@ pub fn fit(
 
   rotations = burg.rotations_for(recording, centered.offsets, longest)
   scores = scores_of(rotations, recording.size, score)
-  chosen = rotations[..best_order(scores)]
+  chosen = rotations[..first_lowest(scores)]
   lattice = Lattice(chosen)
   Fit {
     mean: centered.mean,
@@ -102,11 +110,7 @@ fn usual_max_order(count: Size) -> Lag {
 fn scores_of(rotations: [Rotation], count: Size, score: Score) -> List<F64> {
   claim result.size == rotations.size + 1
 
-  penalty = match score {
-    :bic => F64(count).ln()
-    :aic => 2.0
-  }
-
+  penalty = score.penalty(count)
   var scores: List<F64> = [0.0], log_unexplained = 0.0
   for i, rotation in rotations {
     log_unexplained += 2.0 * rotation.cosine.ln()
@@ -116,13 +120,13 @@ fn scores_of(rotations: [Rotation], count: Size, score: Score) -> List<F64> {
   scores
 }
 
-fn best_order(scores: [F64]) -> Size {
+fn first_lowest(scores: [F64]) -> Size {
   require not scores.is_empty()
   claim is_best(result, scores)
 
   var best = 0
-  for order, score in scores {
-    if score < scores[best] { best = order }
+  for at, score in scores {
+    if score < scores[best] { best = at }
   }
 
   best

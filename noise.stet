@@ -3,7 +3,7 @@
 
 pub module
 
-part parts, shaper, stream, chunking, counting, saving, fitting, allan
+part parts, shaper, stream, chunking, counting, saving, fitting, allan, sensor
 
 // Why a part, a stream or a call was refused.
 pub type Problem =
@@ -32,8 +32,9 @@ Problem is Shown {
       :not_finite(index) => "the number at index {index} isn't finite"
       :overflow => "the noise is too large for an F64"
       :bad_save => "the save is damaged, or is of something else"
-      :too_short => "a recording needs at least 2 values, and more than `last_lag`"
-      :constant => "the recording never varies, so it has no correlations"
+      :too_short => "a recording needs at least 2 values, and more than `last_lag`, or for a sensor fit 32 times `first_span`"
+      :constant =>
+        "the recording never varies, so it has no correlations, or its Allan deviations are all 0"
       :too_many_draws => "that many values take more draws than an Int can count"
       :bad_span => "a span has to be at least 1, and at most half of a recording"
       :unpredictable_drift =>

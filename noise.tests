@@ -1,5 +1,5 @@
 // A recording's scores seldom tie exactly, so ties are tested here, on the rule itself.
-test best_order {
+test first_lowest {
   [0.0]                       => 0
   [0.0, 0.0, 0.0]             => 0
   [0.0, -3.0, -1.0, -3.0]     => 1
