@@ -58,6 +58,39 @@ pub fn fit_sensor(
   octaves: Int? = none,
   score: Score = :bic,
 ) -> SensorFit fails Problem {
+  spec is_well_formed = are_finite(recording)
+    and 32 <= 32 * first_span <= recording.size
+    and 1 <= (octaves else usual_octaves(recording.size)) <= 40
+  claim (succeeds or fails :constant or fails :overflow) == is_well_formed
+  claim if fails :constant {
+    every span in spans_for(recording.size, first_span) {
+      allan_deviation(recording, span) returns deviation and deviation == 0.0
+    }
+  }
+
+  claim if succeeds {
+    result.scores.size == 7
+      and is_best(first_lowest(result.scores), result.scores)
+      and result.has_parts_of(mixes[first_lowest(result.scores)])
+  }
+
+  // The deviations are those of this recording, and of the very parts that the fit hands out.
+  claim if succeeds {
+    result.deviations.fitted.size == result.deviations.spans.size
+      and every i, span in result.deviations.spans {
+        predicted_allan_deviation(result.parts, span) returns predicted
+          and identical(result.deviations.fitted[i], predicted)
+      }
+  }
+
+  claim if succeeds {
+    result.deviations.recorded.size == result.deviations.spans.size
+      and every i, span in result.deviations.spans {
+        allan_deviation(recording, span) returns deviation
+          and identical(result.deviations.recorded[i], deviation)
+      }
+  }
+
   check_finite(recording)
   if first_span < 1 { fail :bad_span }
   pink_octaves = Octaves.of(octaves else usual_octaves(recording.size)) else fail :bad_octaves
@@ -71,7 +104,7 @@ pub fn fit_sensor(
   centered = Centered.of(scaled.values) else panic("a recording with an Allan deviation varies")
 
   curve = AllanCurve(spans, measured, centered)
-  trials = mixes.map(mix => curve.try_mix(mix, pink_octaves, score))
+  trials = curve.try_each_mix(pink_octaves, score)
   scores = trials.map(trial => trial.score)
   winner = trials[first_lowest(scores)]
   sizes = winner.sizes.map(size => unless_overflowed(scaled.unscale(size * curve.unit)))
@@ -87,9 +120,22 @@ pub fn fit_sensor(
     deviations: Deviations {
       spans,
       recorded,
-      fitted: spans.map(span => predicted_allan_deviation(parts, span)),
+      fitted: predictions(parts, spans),
       largest_gap: curve.largest_gap(parts_for(winner.mix, winner.sizes, pink_octaves)),
     },
+  }
+}
+
+// The fit's parts are those of this mix, at the sizes that it reports.
+spec fn SensorFit.has_parts_of(self, mix: [Ingredient]) -> Bool {
+  @parts.size == mix.size and every i, ingredient in mix {
+    size = match ingredient {
+      :white => @white_size
+      :pink => @pink_floor
+      :walk => @walk_shock
+    }
+
+    ingredient.part(size, @octaves) returns part and identical(@parts[i], part)
   }
 }
 
@@ -97,6 +143,12 @@ fn usual_octaves(count: Size) -> Int { max(count - 1, 1).bit_width() }
 
 fn spans_for(count: Size, first_span: Int) -> List<Int> {
   require first_span >= 1
+  claim every i, span in result {
+    1 <= span <= count / 8 and span == if i == 0 { first_span } else { 2 * result[i - 1] }
+  }
+
+  claim if result.last() is some(last) { 2 * last > count / 8 }
+  claim (result.size >= 3) == (count >= 32 * first_span)
 
   var spans = List<Int>(), span = first_span
   while span <= count / 8 {
@@ -111,10 +163,25 @@ fn spans_for(count: Size, first_span: Int) -> List<Int> {
 
 // `sizes` has a size for every ingredient.
 fn parts_for(mix: [Ingredient], sizes: [F64], octaves: Octaves) -> List<Part> fails Problem {
+  require sizes.all(size => size.is_finite() and size >= 0.0)
+  claim succeeds or fails :overflow
+  claim if succeeds {
+    result.size == mix.size and result.all(part => part.is_predictable())
+  }
+
+  claim if succeeds {
+    every i, ingredient in mix {
+      ingredient.part(sizes[Int(ingredient)], octaves) returns part and identical(result[i], part)
+    }
+  }
+
   mix.map(ingredient => ingredient.part(sizes[Int(ingredient)], octaves))
 }
 
-fn Ingredient.part(self, size: F64, octaves: Octaves) -> Part fails Problem {
+fn Ingredient.part(self, size: F64, octaves: Int) -> Part fails Problem {
+  claim if is_size(size) and 1 <= octaves <= max_octaves { succeeds or fails :overflow }
+  claim if succeeds { result.is_predictable() }
+
   match self {
     :white => white(size)
     :pink => pink_with_floor(size, octaves)
@@ -130,7 +197,7 @@ type AllanCurve {
   unit: F64,
   deviations: List<F64>,
   log_variance: F64,
-}
+} where spans.all(span => span >= 1)
 
 // A mix at its best. It has a size for every ingredient, in the curve's unit.
 type Trial { mix: List<Ingredient>, sizes: List<F64>, score: F64 }
@@ -146,15 +213,25 @@ fn AllanCurve.new(spans: [Int], deviations: [F64], centered: Centered) -> AllanC
   }
 }
 
+fn AllanCurve.try_each_mix(self, octaves: Octaves, score: Score) -> List<Trial> fails Problem {
+  claim succeeds or fails :overflow
+  claim if succeeds {
+    result.size == mixes.size and every i, trial in result { trial.mix == mixes[i] }
+  }
+
+  mixes.map(mix => @try_mix(mix, octaves, score))
+}
+
 fn AllanCurve.try_mix(self, mix: [Ingredient], octaves: Octaves, score: Score) -> Trial
     fails Problem {
+  claim if succeeds { result.mix == mix } else { fails :overflow }
+
   points = List.filled_by(@spans.size, at => {
     Point { weight: F64(@count) / F64(2 * @spans[at]), recorded: @deviations[at].powi(2) }
   })
 
   variances = mix.map(ingredient => {
-    part = ingredient.part(1.0, octaves)
-    @spans.map(span => predicted_allan_deviation([part], span).powi(2))
+    predictions([ingredient.part(1.0, octaves)], @spans).map(deviation => deviation.powi(2))
   })
 
   best = best_blend(points, variances)
@@ -166,8 +243,14 @@ fn AllanCurve.try_mix(self, mix: [Ingredient], octaves: Octaves, score: Score) -
 }
 
 fn AllanCurve.largest_gap(self, parts: [Part]) -> F64 fails Problem {
-  largest_size(List.filled_by(@spans.size, at => {
-    fitted = predicted_allan_deviation(parts, @spans[at])
-    (@deviations[at] - fitted) / fitted
-  }))
+  fitted = predictions(parts, @spans)
+  largest_size(List.filled_by(fitted.size, at => (@deviations[at] - fitted[at]) / fitted[at]))
+}
+
+fn predictions(parts: [Part], spans: [Int]) -> List<F64> fails Problem {
+  require not parts.is_empty(), parts.all(part => part.is_predictable())
+  require spans.all(span => span >= 1)
+  claim succeeds or fails :overflow
+
+  spans.map(span => predicted_allan_deviation(parts, span))
 }
