@@ -1,5 +1,5 @@
 # noise
-Turns independent random numbers into noise with a memory: white, drifting, pink or autoregressive, or any sum of those. The stable parts are in their long-run state from the first value, so there's no warm-up to throw away. It can also fit an autoregression to a recording.
+Turns independent random numbers into noise with a memory: white, drifting, pink or autoregressive, or any sum of those. The stable parts are in their long-run state from the first value, so there's no warm-up to throw away. It can also fit an autoregression to a recording, or find a sensor's white noise, pink noise and random walk.
 
 Add it with `stet add DIR local/noise`, where DIR is this folder. demo/main.stet is a longer example, which draws each kind of noise.
 
@@ -28,6 +28,7 @@ fn main() {
 |-|-|
 | `white(size)` | Noise with no memory. `size` is its standard deviation. |
 | `pink(size, octaves = 16)` | The same power in each octave, counted down from half the sample rate, for 1 to 40 octaves. An odd count is rounded up. The spectrum levels off gradually, over the next five or so octaves down. `size` is the standard deviation of all of it. |
+| `pink_with_floor(floor, octaves = 16)` | The same noise, sized by its floor. Its predicted Allan deviation is within 1% of `floor` at spans from 8 to 2^(octaves - 2). |
 | `autoregression(shock, coefficients)` | `x[t] = coefficients[0] * x[t-1] + coefficients[1] * x[t-2] + … + shock * draw`. It fails with `:unstable` unless the coefficients are stable. |
 | `drift(shock, coefficients = [1.0])` | The same, but any finite coefficients are allowed, and the default is a random walk. Unstable ones start from a past of zeros. Stable ones, such as `[0.999]`, start settled. |
 
@@ -51,7 +52,11 @@ Every failure is a `noise.Problem`. If a chunk would reach a value that's too la
 
 A sum of all four kinds takes about 30 ns a value in chunks of 1000, or 125 ns one at a time. A later version of Stet may change the last digits of `normal()`, and so of a Stream. A Shaper doesn't use it.
 
-## Fitting
+## Which fit to use
+- **`fit_sensor`** is for a sensor at rest, or whenever it matters how the noise averages out over long stretches. It matches the Allan deviation, out to an eighth of the recording. It can't imitate ringing, a season or smoothing.
+- **`fit`** is for those, or whenever it matters how each value follows from the last few. It only looks some dozens of values back, so even with a small `largest_gap`, it can be far off over a thousand. To check, compare `predicted_allan_deviation([fitted.part], span)` with `allan_deviation(recording, span)`.
+
+## Fitting an autoregression
 `fit(recording, max_order = none, score = :bic, last_lag = none)` uses Burg's method for each order up to `max_order`, which for n values is by default the smaller of `10 * log10(n)` and `n / 3`, rounded down. It keeps the order with the lowest score, and the shortest of those that tie. The score is
 
     n * ln(the share of the variance that the order leaves unexplained) + penalty * order
@@ -72,6 +77,57 @@ A fit stops at the first order whose errors are so small that rounding could swa
 
 A fit's part is always stable, so remove a trend first if you don't want it imitated as slow wandering. A million values take about 0.15 s to fit, and ten million take two or three seconds. A recording with next to no noise is fitted with 32 digits, which can take ten to twenty times as long.
 
+## Allan deviation
+| Call | What it does |
+|-|-|
+| `allan_deviation(recording, span)` | At each starting point, subtracts the mean of `span` values from that of the next `span`, and returns the root of half the mean square of those differences. A span under 1, or over half the recording, fails with `:bad_span`. |
+| `predicted_allan_deviation(parts, span)` | Returns the root of the expected Allan variance of the parts' noise, at any span from 1 up, with no random numbers. It covers every stable part, and the drift whose coefficients are `[1.0]`. Any other unstable drift fails with `:unpredictable_drift`. |
+
+An answer that's too large for an F64 fails with `:overflow`, here and in `pink_with_floor` and `fit_sensor`.
+
+Up to order 80, a prediction takes under 0.1 s at any span. At long spans the time can grow with the cube of the order, to 4 s for 365 coefficients that fade slowly.
+
+## Fitting a sensor
+`fit_sensor(recording, first_span = 1, octaves = none, score = :bic)` tries seven mixes: white; pink; walk; white and pink; white and walk; pink and walk; all three. Each gets the sizes that minimize its score. The lowest score wins, and the earlier mix on a tie. For n values, the score is the penalty for each part, as in `fit`, plus the sum over the spans m of
+
+    n / (2 * m) * (a / f + ln(f / v))
+
+where a is the recorded Allan variance, f is the predicted one, and v is the recording's variance.
+
+The spans double from `first_span` while they're at most n / 8. If the sensor smooths its readings, start well past that smoothing. Fewer than three spans fail with `:too_short`, and a deviation of 0 at all of them with `:constant`. By default, pink has the fewest octaves for which 2^octaves is at least n.
+
+| In the result | What it is |
+|-|-|
+| `parts`, `mean` | Give these to a Stream or a Shaper. |
+| `white_size`, `pink_floor`, `walk_shock` | The parts' sizes, with 0 for one that's left out. |
+| `octaves` | The count that pink was tried with. |
+| `scores` | The seven scores, in the order above. |
+| `deviations.spans`, `deviations.recorded`, `deviations.fitted` | The spans, and the Allan deviations of the recording and of `parts` at each. |
+| `deviations.largest_gap` | The largest difference between those two, as a share of the fitted one. |
+
+Ten million values take a little over a second.
+
+### From a data sheet
+A span of m values lasts m / rate seconds. So a data sheet's three figures become parts like this:
+
+```stet
+rate = 100.0  // Readings a second.
+density = 0.005  // White noise, or angle random walk, in units / √Hz.
+floor = 0.002  // Bias instability, in units.
+walk = 0.0001  // Rate random walk, in units / √s.
+
+parts = [
+  noise.white(density * rate.sqrt()),
+  noise.pink_with_floor(floor, octaves: 22),
+  noise.drift(walk / rate.sqrt()),
+]
+```
+
+- On a plot of the Allan deviation, `density` is the falling line's value at 1 s, `floor` is the flat level, and `walk` is the rising line's value at 3 s.
+- Put the figures in seconds first. For a gyro in °/s, divide °/√h by 60, °/h by 3,600 and °/h/√h by 216,000.
+- If the bias instability is given as IEEE's coefficient B, the floor is 0.664 B.
+- Pink stays flat up to 2^(octaves - 2) / rate seconds, which is about three hours here.
+
 ## What's proved
 - Any parts can be mixed: a shaper or a stream is refused just when it has no parts, or its mean isn't finite.
 - Cutting a shaper's draws or a stream's count into chunks changes neither the values nor the state that it ends in.
@@ -85,13 +141,18 @@ A fit's part is always stable, so remove a trend first if you don't want it imit
 - No score in a fit's `scores` is lower than its order's, and no shorter order's is equal. Working out the scores is only tested.
 - A fit scores no order above your `max_order`, or above a third of the recording's length if you give none.
 - A fit's `correlations.fitted` are worked out from the same filter that's in its `part`, and that has the fit's order. Working them out is only tested.
-- A recording that's too short, constant or not finite is refused, and no other is.
+- `fit` refuses a recording that's too short, constant or not finite, and no other.
+- A measured or predicted Allan deviation is finite. Overflows aside, `allan_deviation` fails just for a bad span or value, and `predicted_allan_deviation` just for a bad span, no parts, or a part that it doesn't cover. Which parts it covers is only tested.
+- No score in a sensor fit's seven is lower than its mix's, and no earlier mix's is equal. Its `parts` are that mix's, made from the sizes and octaves that it reports. Finding the sizes and the scores is only tested.
+- A sensor fit's `deviations.fitted` are just what `predicted_allan_deviation` gives for its `parts`, and `deviations.recorded` are just what `allan_deviation` gives for the recording.
+- `fit_sensor` refuses bad values, first spans and octaves, and a recording with fewer than 32 times `first_span` values. Otherwise it can only fail as constant, and then the deviation is 0 at every span, or as an overflow. That an overflow means an answer was too large to hold is only tested, here and above.
 
 The proofs don't cover running out of memory, which stops the program if you ask `next` for more values than the machine can hold.
 
 ## What's checked at run time
 - `resume` checks a save's checksum, that each filter's memory fits it, and that the parts which have had their turn are settled.
 - `fit` checks that the mean and deviation which it worked out are finite.
+- `fit_sensor` checks that its scores and sizes are finite.
 
 ## What's only tested
 - Autoregression and drift follow their formula from end to end, with up to 80 coefficients and for long seasons.
@@ -104,4 +165,10 @@ The proofs don't cover running out of memory, which stops the program if you ask
 - A fit finds the shock that went into noise that was smoothed up to four times, to within 5% from 10,000 values.
 - For smooth or repeating recordings with little or no noise, a fit's scores are within 0.2 of a version that has 32 digits, trying orders up to 20. An exact order is scored by its own rule.
 - A fit's scores are finite, and its noise stays settled with the correlations that it reports, even for short patterns that it predicts exactly.
-- A damaged save is refused, and saves from the package's earlier versions go on with the same values.
+- A measured Allan deviation agrees with its definition at every span, and isn't spoiled by a large mean or by huge or tiny values.
+- A predicted one is that of the noise that a Shaper really makes, from the first value on. That's worked out from each draw's effect at spans up to 21. Longer spans, up to the largest Int, are compared with formulas and with pink's spectrum.
+- For every count of octaves, pink's floor has a square within 5% of twice each octave's power, and the prediction is within 1% of it, at four spans from 8 to 2^(octaves - 2).
+- A sensor fit's winning score follows its formula, and going downhill finds no lower score for any mix. The search finds the deepest of several valleys.
+- Recordings of extreme values, from 5e-324 to 1e306, get a sensor fit with finite scores.
+- A sensor fit finds the sizes that went in: one part to within 3% from 10,000 values, and white, pink and a walk to within 1%, 4% and 25% from 500,000.
+- A damaged save is refused, and saves from the package's earlier versions go on with the same values. Parts and fits give the values that they did before there were sensor fits.

@@ -1,5 +1,7 @@
 import math
-import noise { Part, autoregression, drift, fit, pink, predicted_allan_deviation, white }
+import noise {
+  Part, autoregression, drift, fit, pink, pink_with_floor, predicted_allan_deviation, white,
+}
 import ./helpers {
   Kinds, Order, adding_up_to, draw_weights, is_within, normal_draws, parts_of, seasonal,
 }
@@ -111,6 +113,17 @@ test "white noise, a walk and an autoregression, alone and together" {
 test "pink noise of size 1" {
   (span, expected) = each((1, 0.3429), (8, 0.3159), (1024, 0.3147))
   expect predicted_allan_deviation([pink(1.0, 16)], span).is_near(expected, 5e-5)
+}
+
+test "README's parts for a data sheet have its figures, at any rate" {
+  per_second = each(100, 2000)
+  rate = F64(per_second)
+  (part, seconds, figure) = [
+    (white(0.005 * rate.sqrt()), 1, 0.005),
+    (pink_with_floor(0.002, octaves: 22), 100, 0.002),
+    (drift(0.0001 / rate.sqrt()), 3, 0.0001),
+  ][each(0..3)]
+  expect is_within(0.01, predicted_allan_deviation([part], seconds * per_second), figure)
 }
 
 test "no parts, a bad span and any unstable drift but the plain walk are refused" {
