@@ -28,6 +28,7 @@ pub fn Recurrence.step(edit self, shock: F64) -> F64 {
 
   var value = shock
   for i in reverse 0..@past.size {
+    // The terms so far are of the past as it was, though the loop shifts it as it goes.
     invariant identical(value, weighted_sum(shock, @coefficients[i..], (old @past)[i..]))
 
     value += @coefficients[i] * @past[i]
