@@ -1,10 +1,7 @@
 # Notes
 
 ## Open questions about the spec
-- **What is "the same random input"?** Both readings are offered: the caller's own numbers (`Shaper`), and a seed (`Stream`).
-- **Which score chooses the order?** The spec only says that it's stated. It's BIC, or AIC on request.
-- **Where exactly does "blow up" begin?** The owner has ruled on coefficients that add up to 1. Others, such as `[-0.7, 0.3]`, are also meant never to fade, and as floats are a hair inside the edge. So coefficients are also refused if a disturbance would fade by less than one part in a billion at each step.
-- **Is a drift of `[1, 0]` the plain random walk?** It makes the same noise, but only `[1]` is named. So it gets no predicted Allan deviation, and nor does another unstable drift whose shock is 0.
+- **May a drift with stable coefficients, such as `[0.999]`, start from a past?** It would then not be settled from its first value, which breaks rule 2, and its predicted Allan deviation would break rule 10. So that past is refused with `:bad_past`. It's only accepted if it has no effect, so that both rules still hold: every coefficient is 0, or the shock and each value that the drift would lean on are 0.
 
 ## Rules that must always hold
 1. The same random input gives me the same values, to the last bit, however I cut it into chunks and wherever I save and resume.
@@ -20,11 +17,15 @@
 11. Every usable recording gets a sensor fit with finite scores, whose fitted deviations are the prediction for the parts that it hands me.
 12. A sensor fit gives each mix its lowest score, to within 0.001. It takes the mix with the lowest, and the earlier one on a tie.
 13. An Allan deviation or a size that's too large to hold fails as an overflow.
+14. A drift that starts from my past follows its formula from the first value.
+15. Where I give no past, every part gives the very same values as it did before there were pasts.
 
 ## Other rules
 - The parts take turns at one sequence of random numbers, so adding or reordering parts changes the values of the others.
 - A size or a shock of 0 is allowed, and gives a silent part. An empty list of parts is refused.
-- A drift that starts from zeros takes its first step before its first value.
+- A drift that starts from zeros, or from my past, takes its first step before its first value.
+- `drift` checks its shock, then that its coefficients are finite, then that its past is, and last whether the past can be used. The index in `:not_finite` counts from the start of the list that's at fault.
+- A drift's step overflows if one of its terms does. So `[2, -1]` can't carry on from `[1e308, 1e308]`, though the answer would fit.
 - `fit` refuses a recording that has fewer than 2 values, never varies or holds a value that isn't finite. It also refuses a `last_lag` that it's too short for.
 - If the errors that an order would pair are all zeros, or only rounding, it has no partial correlation. It isn't scored, and no longer order is tried.
 - A fit's `part` is always usable, even when its `coefficients` are so near the edge that `autoregression` would refuse them.
@@ -36,3 +37,7 @@ The owner has decided these:
 - There's no hidden warm-up for draws that aren't normal. With draws of ±1, `autoregression(1.0, [0.999])` always starts near ±22.
 - A chunk whose own values are finite succeeds, even if an overflow then blocks every later value.
 - `next` has no largest count.
+- "The same random input" is either the caller's own numbers (`Shaper`), or a seed (`Stream`).
+- The score that chooses the order is BIC, or AIC on request.
+- Coefficients also "blow up" if a disturbance would fade by less than one part in a billion at each step. That catches the likes of `[-0.7, 0.3]`, which are meant never to fade, but as floats are a hair inside the edge.
+- Only `[1]` is the plain random walk. So `[1, 0]` gets no predicted Allan deviation, and nor does another unstable drift whose shock is 0.
