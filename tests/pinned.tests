@@ -22,3 +22,10 @@ test "parts and fits give the very values that they used to" {
   expect checksum(values_of([fit(recording).part])) == 0x20eef1c2
   expect checksum(values_of(List.filled_by(40, i => pink(0.5, i + 1)))) == 0x8244a596
 }
+
+// These are from before a drift could be given a past.
+test "drifts with no past give the very values that they used to" {
+  drifts: List<List<F64>> = [[1.0], [2.0, -1.0], [0.0, 0.0, 0.0, 1.0], [0.999], [0.0], []]
+  values = drifts.flat_map(coefficients => values_of([drift(0.3, coefficients)]))
+  expect checksum(values) == 0x4ff94a5f
+}
