@@ -20,6 +20,7 @@ pub type Problem =
   | too_many_draws
   | bad_span
   | unpredictable_drift
+  | bad_past
 
 Problem is Shown {
   fn text(self) -> Text {
@@ -39,6 +40,7 @@ Problem is Shown {
       :bad_span => "a span has to be at least 1, and at most half of a recording"
       :unpredictable_drift =>
         "no unstable drift but the plain random walk has a predicted Allan deviation"
+      :bad_past => "a past needs a value for each coefficient, and can't keep a stable drift from starting settled"
     }
   }
 }

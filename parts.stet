@@ -56,16 +56,38 @@ pub fn autoregression(shock: F64, coefficients: [F64]) -> Part fails Problem {
   stable_part(shock, Lattice(rotations))
 }
 
-// An autoregression that's allowed to wander off or blow up, and by default a random walk. It
-// starts from a past of zeros, unless its coefficients are stable, in which case it starts settled.
-pub fn drift(shock: F64, coefficients: [F64] = [1.0]) -> Part fails Problem {
+// An autoregression that's allowed to wander off or blow up, and by default a random walk. With no
+// `past`, it starts from zeros, unless its coefficients are stable, in which case it starts
+// settled.
+//
+// `past` holds the values that came before its first one, from oldest to latest. The last of them
+// count, one for each coefficient. It fails with :bad_past if there are too few, or if they'd keep
+// stable coefficients from starting settled.
+pub fn drift(shock: F64, coefficients: [F64] = [1.0], past: [F64]? = none) -> Part fails Problem {
   // Declaring drift lifts that one refusal, and changes nothing else.
-  claim if autoregression(shock, coefficients) returns part { succeeds and identical(result, part) }
-  claim if autoregression(shock, coefficients) fails problem { succeeds == (problem is :unstable) }
+  claim if past is none and autoregression(shock, coefficients) returns part {
+    succeeds and identical(result, part)
+  }
 
+  claim if past is none and autoregression(shock, coefficients) fails problem {
+    succeeds == (problem is :unstable)
+  }
+
+  if past is some(given) { return drift_from_past(shock, coefficients, given) }
   autoregression(shock, coefficients) catch :unstable {
     Part { scale: shock, filter: :drifting(Recurrence(coefficients)) }
   }
+}
+
+fn drift_from_past(shock: F64, coefficients: [F64], past: [F64]) -> Part fails Problem {
+  check_size(shock)
+  check_finite(coefficients)
+  check_finite(past)
+  if past.size < coefficients.size { fail :bad_past }
+
+  // A stable part has to start settled.
+  if stability.rotations_if_stable(coefficients) is not none { fail :bad_past }
+  Part { scale: shock, filter: :drifting(Recurrence.from_past(coefficients, past)) }
 }
 
 fn stable_part(shock: F64, take lattice: Lattice) -> Part fails Problem {

@@ -1,4 +1,4 @@
-// An autoregression that has no long-run state, and so starts from a past of zeros.
+// An autoregression that has no long-run state, and so starts from zeros, or from a given past.
 
 import bytes { Bytes }
 
@@ -13,6 +13,13 @@ pub fn Recurrence.new(coefficients: [F64]) -> Recurrence {
   claim every value in result.past { value == 0.0 }
 
   Recurrence { coefficients, past: List.filled(coefficients.size, 0.0) }
+}
+
+// Here `past` has the oldest value first, as a recording does.
+pub fn Recurrence.from_past(coefficients: [F64], past: [F64]) -> Recurrence {
+  require past.size >= coefficients.size
+
+  Recurrence { coefficients, past: past.last_items(coefficients.size).reversed() }
 }
 
 pub fn Recurrence.is_plain_walk(self) -> Bool {
