@@ -85,9 +85,19 @@ fn drift_from_past(shock: F64, coefficients: [F64], past: [F64]) -> Part fails P
   check_finite(past)
   if past.size < coefficients.size { fail :bad_past }
 
-  // A stable part has to start settled.
-  if stability.rotations_if_stable(coefficients) is not none { fail :bad_past }
-  Part { scale: shock, filter: :drifting(Recurrence.from_past(coefficients, past)) }
+  if stability.rotations_if_stable(coefficients) is none {
+    return Part { scale: shock, filter: :drifting(Recurrence.from_past(coefficients, past)) }
+  }
+
+  // A stable part has to start settled, and the few that still do are nothing but their shocks.
+  if not starts_settled(shock, coefficients, past) { fail :bad_past }
+  white(shock)
+}
+
+// From a fixed past, a stable drift is only settled if it has no memory, or is silent and at rest.
+fn starts_settled(shock: F64, coefficients: [F64], past: [F64]) -> Bool {
+  furthest = coefficients.find_last_where(coefficient => coefficient != 0.0) else return true
+  shock == 0.0 and past.last_items(furthest + 1).all(value => value == 0.0)
 }
 
 fn stable_part(shock: F64, take lattice: Lattice) -> Part fails Problem {

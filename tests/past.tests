@@ -96,6 +96,20 @@ test "a past that would keep a stable drift from starting settled is refused" {
   expect drift(0.0, [0.0, 0.5, 0.0], past: [0.0, 7.0, 0.0]) fails :bad_past
 }
 
+test "a drift with no memory is settled whatever its past, so it can have one" {
+  order = each(0, 1, 3)
+  part = drift(2.0, List.filled(order, 0.0), past: List.filled(order + each(0, 1), 100.0))
+  expect shaped(part, [1.0, -0.5, 0.25]) == [2.0, -1.0, 0.5]
+  expect predicted_allan_deviation([part], 4) == 1.0
+  expect drift(2.0, [0.0], past: []) fails :bad_past
+}
+
+test "so can a silent stable drift that's already at rest" {
+  part = drift(0.0, [0.0, 0.5, 0.0], past: [7.0, 0.0, 0.0])
+  expect shaped(part, [1.0, -0.5, 0.25]) == [0.0, 0.0, 0.0]
+  expect predicted_allan_deviation([part], 4) == 0.0
+}
+
 test "a past changes neither a walk's predicted Allan deviation, nor which drifts have one" {
   (span, variance) = each((1, 4.5), (2, 6.75), (3, 9.5))
   predicted = predicted_allan_deviation([drift(3.0, past: [100.0])], span)
