@@ -4,7 +4,7 @@ part of noise
 
 import ./filters/lattice { Lattice }
 import ./filters/pink_chain { Octaves, PinkChain, max_octaves }
-import ./filters/recurrence { Recurrence }
+import ./filters/recurrence { Recurrence, weighted_sum }
 import ./filters/stability
 
 // One ingredient of the noise. A stream runs its own copy, so a part can be used many times.
@@ -57,8 +57,7 @@ pub fn autoregression(shock: F64, coefficients: [F64]) -> Part fails Problem {
 }
 
 // An autoregression that's allowed to wander off or blow up, and by default a random walk. With no
-// `past`, it starts from zeros, unless its coefficients are stable, in which case it starts
-// settled.
+// `past`, it starts settled if its coefficients are stable, and otherwise from zeros.
 //
 // `past` holds the values that came before its first one, from oldest to latest. The last of them
 // count, one for each coefficient. It fails with :bad_past if there are too few, or if they'd keep
@@ -71,6 +70,25 @@ pub fn drift(shock: F64, coefficients: [F64] = [1.0], past: [F64]? = none) -> Pa
 
   claim if past is none and autoregression(shock, coefficients) fails problem {
     succeeds == (problem is :unstable)
+  }
+
+  // A past has to be finite and long enough, and for an unstable drift that's all.
+  claim if past is some(given) and is_size(shock) and are_finite(coefficients) {
+    if not are_finite(given) {
+      fails :not_finite(at) and 0 <= at < given.size and not given[at].is_finite()
+    } else if given.size < coefficients.size {
+      fails :bad_past
+    } else {
+      succeeds or (fails :bad_past and stability.rotations_if_stable(coefficients) is not none)
+    }
+  }
+
+  // No past gives a stable part a warm-up: it has either no memory, or no shocks to build up.
+  claim if past is not none
+      and stability.rotations_if_stable(coefficients) is not none
+      and succeeds {
+    result.filter is :white
+      and (shock == 0.0 or every coefficient in coefficients { coefficient == 0.0 })
   }
 
   if past is some(given) { return drift_from_past(shock, coefficients, given) }
@@ -132,5 +150,28 @@ fn Part.feed(edit self, draw: F64) -> F64? {
     :stable(lattice) => @scale * try lattice.feed(draw)
     // This is scaled first, so that a drift's past only overflows when its values do.
     :drifting(recurrence) => recurrence.step(@scale * draw)
+  }
+}
+
+// The very first draw gives the next step from the end of the past, on top of the mean. What's left
+// is the same drift with that step added to its past, so this goes for every later value too.
+pub proof fn a_drift_carries_on_from_its_past(
+  shock: F64,
+  coefficients: [F64],
+  past: [F64],
+  longer_past: [F64],
+  mean: F64,
+  draw: F64,
+) {
+  require stability.rotations_if_stable(coefficients) is none, past.size >= coefficients.size
+
+  spec step =
+    weighted_sum(shock * draw, coefficients, past.last_items(coefficients.size).reversed())
+  claim if drift(shock, coefficients, past) returns part and Shaper([part], mean) returns shaper {
+    (after, made) = shaper.fed(draw)
+    (made is some(value) and identical(value, mean + (0.0 + step)))
+      and (if identical(longer_past, past + [step]) and step.is_finite() {
+        identical(after, Shaper([drift(shock, coefficients, longer_past)], mean))
+      })
   }
 }

@@ -19,6 +19,10 @@ pub fn Recurrence.new(coefficients: [F64]) -> Recurrence {
 pub fn Recurrence.from_past(coefficients: [F64], past: [F64]) -> Recurrence {
   require past.size >= coefficients.size
 
+  // Each coefficient is paired with the value that many steps back.
+  claim identical(result.coefficients, coefficients)
+  claim every i in 0..coefficients.size { identical(result.past[i], past[past.size - 1 - i]) }
+
   Recurrence { coefficients, past: past.last_items(coefficients.size).reversed() }
 }
 
@@ -46,7 +50,7 @@ pub fn Recurrence.step(edit self, shock: F64) -> F64 {
 }
 
 // The shock, plus each coefficient times its own earlier value. They're added from the oldest.
-spec fn weighted_sum(shock: F64, coefficients: [F64], past: [F64]) -> F64 {
+pub spec fn weighted_sum(shock: F64, coefficients: [F64], past: [F64]) -> F64 {
   if coefficients.is_empty() or past.is_empty() { return shock }
   weighted_sum(shock, coefficients[1..], past[1..]) + coefficients[0] * past[0]
 }
