@@ -30,13 +30,36 @@ fn main() {
 | `pink(size, octaves = 16)` | The same power in each octave, counted down from half the sample rate, for 1 to 40 octaves. An odd count is rounded up. The spectrum levels off gradually, over the next five or so octaves down. `size` is the standard deviation of all of it. |
 | `pink_with_floor(floor, octaves = 16)` | The same noise, sized by its floor. Its predicted Allan deviation is within 1% of `floor` at spans from 8 to 2^(octaves - 2). |
 | `autoregression(shock, coefficients)` | `x[t] = coefficients[0] * x[t-1] + coefficients[1] * x[t-2] + … + shock * draw`. It fails with `:unstable` unless the coefficients are stable. |
-| `drift(shock, coefficients = [1.0])` | The same, but any finite coefficients are allowed, and the default is a random walk. Unstable ones start from a past of zeros. Stable ones, such as `[0.999]`, start settled. |
+| `drift(shock, coefficients = [1.0], past = none)` | The same, but any finite coefficients are allowed, and the default is a random walk. Unstable ones start from your `past`, or from zeros if you give none. Stable ones, such as `[0.999]`, start settled. |
 
 Coefficients are unstable if either of these holds:
 - A disturbance doesn't fade by more than one part in a billion a step.
 - Their sum differs from 1 by at most 1e-15 times the sum of their absolute values. That catches a random walk however much it's been smoothed, at the price of refusing a few coefficients that are truly stable.
 
 An undamped oscillation that rounding has made stable can still pass, and then starts at a huge value.
+
+### Carrying on from a recording
+A drift's `past` is the values that came before its first one, from oldest to latest. Only the last of them count, one for each coefficient. So this trend takes its level and its slope from the last two prices:
+
+```stet
+prices = [9.1, 9.4, 10.0, 10.5]
+
+trend = noise.drift(0.01, [2.0, -1.0], past: prices)
+var future = noise.Stream([trend], seed: 7)
+Console.print("{future.next(3)}")  // Near 11, 11.5 and 12.
+```
+
+With a shock of 0, that's a steady creep. In the same way, `[0.0, 0.0, 0.0, 1.0]` carries on a season with the shape of the last four values.
+
+The past isn't given out, and takes no draws. It belongs to that part alone, and the mean and the other parts are added on top, so leave the mean at 0 if the past already has your level.
+
+| The past | Fails with |
+|-|-|
+| Holds a value that isn't finite, anywhere | `:not_finite(index)` |
+| Has fewer values than there are coefficients. `[]` counts as a past. | `:bad_past` |
+| Is for stable coefficients, and would keep them from starting settled | `:bad_past` |
+
+So a stable drift only takes a past that has no effect: its coefficients are all 0, or its shock and the values that it would lean on are.
 
 ## Making values
 | Call | What it does |
@@ -81,7 +104,7 @@ A fit's part is always stable, so remove a trend first if you don't want it imit
 | Call | What it does |
 |-|-|
 | `allan_deviation(recording, span)` | At each starting point, subtracts the mean of `span` values from that of the next `span`, and returns the root of half the mean square of those differences. A span under 1, or over half the recording, fails with `:bad_span`. |
-| `predicted_allan_deviation(parts, span)` | Returns the root of the expected Allan variance of the parts' noise, at any span from 1 up, with no random numbers. It covers every stable part, and the drift whose coefficients are `[1.0]`. Any other unstable drift fails with `:unpredictable_drift`. |
+| `predicted_allan_deviation(parts, span)` | Returns the root of the expected Allan variance of the parts' noise, at any span from 1 up, with no random numbers. It covers every stable part, and the drift whose coefficients are `[1.0]`, for which a past makes no difference. Any other unstable drift fails with `:unpredictable_drift`. |
 
 An answer that's too large for an F64 fails with `:overflow`, here and in `pink_with_floor` and `fit_sensor`.
 
@@ -135,8 +158,11 @@ parts = [
 - Unless it fails, `next(count)` returns `count` values.
 - From any point, `draws_needed(count)` draws complete just `count` values, and any fewer complete fewer. `draws_needed` never panics, and fails just when its answer is too large for an Int.
 - A saved shaper or stream resumes exactly as it was, whatever its parts. The exception is a stream whose generator's state is all zeros, which is refused. Stet's `random` says that no seed leads there, but that isn't proved.
-- Given a good shock and finite coefficients, `autoregression` fails with `:unstable` just when they fail the stability test, and to pass that they have to pass at every lag, however many there are. `drift` lifts that refusal and no other. The test's arithmetic, and so where its edge lies, is only tested. So is that coefficients which pass are then accepted, unless the part's size would overflow.
-- The step that's used for an unstable drift adds to its shock each coefficient times the value that many steps back, for any number of coefficients. That a stream gives it your coefficients and shock, and uses its answer, is only tested.
+- Given a good shock and finite coefficients, `autoregression` fails with `:unstable` just when they fail the stability test, and to pass that they have to pass at every lag, however many there are. With no past, `drift` lifts that refusal and no other. The test's arithmetic, and so where its edge lies, is only tested. So is that coefficients which pass are then accepted, unless the part's size would overflow.
+- The step that's used for an unstable drift adds to its shock each coefficient times the value that many steps back, for any number of coefficients. With no past, that a stream gives it your coefficients and shock, and uses its answer, is only tested.
+- A shaper whose one part is an unstable drift with a past turns its first draw into that step from the end of the past, plus the mean. It's then just as if the step had been added to the past, so every later value follows the formula too. Mixing it with other parts is only tested.
+- Given a good shock and finite coefficients, a past fails with `:not_finite` and the index of such a value if it has one, and otherwise with `:bad_past` if it's too short. An unstable drift takes every other past.
+- A stable drift only takes a past if its shock or all of its coefficients are 0. Which of those pasts it takes, and the values that it then gives, are only tested.
 - The step that's used for a stable autoregression runs every stage of its filter, and updates all of its memory. That a stream takes this step, and that it gives your formula, is only tested.
 - No score in a fit's `scores` is lower than its order's, and no shorter order's is equal. Working out the scores is only tested.
 - A fit scores no order above your `max_order`, or above a third of the recording's length if you give none.
@@ -156,6 +182,7 @@ The proofs don't cover running out of memory, which stops the program if you ask
 
 ## What's only tested
 - Autoregression and drift follow their formula from end to end, with up to 80 coefficients and for long seasons.
+- A drift that's given another's values as its past goes on as that one does, to the last bit. A past doesn't change a walk's predicted Allan deviation.
 - The stable parts' first values have the same covariances as later ones, up to order 80 and for a season of 168. These are worked out from each draw's effect, so they don't depend on sampling.
 - Unstable coefficients are refused and stable ones accepted: on polynomials whose roots are known, on up to 80 positive coefficients, and on seasons of up to 365. For five kinds of disturbance, the edge is between 0.9999 and 1.0001 parts in a billion.
 - Coefficients that add up to 1 as they're written in decimal are refused, for random walks that are smoothed up to ten times. For one family of coefficients, that rule's edge is between 0.98e-15 and 1.01e-15.
@@ -171,4 +198,4 @@ The proofs don't cover running out of memory, which stops the program if you ask
 - A sensor fit's winning score follows its formula, and going downhill finds no lower score for any mix. The search finds the deepest of several valleys.
 - Recordings of extreme values, from 5e-324 to 1e306, get a sensor fit with finite scores.
 - A sensor fit finds the sizes that went in: one part to within 3% from 10,000 values, and white, pink and a walk to within 1%, 4% and 25% from 500,000.
-- A damaged save is refused, and saves from the package's earlier versions go on with the same values. Parts and fits give the values that they did before there were sensor fits.
+- A damaged save is refused, and saves from the package's earlier versions go on with the same values. Parts and fits give the values that they did before there were sensor fits or pasts.

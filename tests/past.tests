@@ -21,6 +21,12 @@ test "a trend takes its slope from its past" (seed: Int) {
   expect shaped(trend, [1.0, 0.0, -2.0, 0.0]) == [12.0, 13.5, 13.0, 12.5]
 }
 
+test "README's trend carries on from its prices" {
+  prices = [9.1, 9.4, 10.0, 10.5]
+  var future = Stream([drift(0.01, [2.0, -1.0], past: prices)], seed: 7)
+  for t, value in future.next(3) { expect value.is_near([11.0, 11.5, 12.0][t], 0.1) }
+}
+
 test "a season takes its shape from its past" {
   season = drift(0.5, [0.0, 0.0, 0.0, 1.0], past: [9.0, 1.0, 2.0, 3.0, 4.0])
   expect shaped(season, [2.0, 0.0, 0.0, -2.0, 2.0, 0.0]) == [2.0, 2.0, 3.0, 3.0, 3.0, 2.0]
