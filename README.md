@@ -152,33 +152,51 @@ parts = [
 - Pink stays flat up to 2^(octaves - 2) / rate seconds, which is about three hours here.
 
 ## What's proved
+The proofs cover chunks, saves, refusals, a drift's formula and how a fit chooses. **They don't cover the statistics.** These are only tested: that stable parts start settled, that pink has equal power in each octave, and that scores, sizes, correlations and Allan deviations have the right values.
+
+The rules below hold for calls that return. Of the calls that you can make, only `draws_needed` is proved never to panic. Asking `next` for more values than the machine can hold stops the program.
+
+### Making values
 - Any parts can be mixed: a shaper or a stream is refused just when it has no parts, or its mean isn't finite.
 - Cutting a shaper's draws or a stream's count into chunks changes neither the values nor the state that it ends in.
-- Every value that's returned is finite. A chunk fails just when one of its draws, or of the values that it completes, isn't, and then it changes nothing.
+- You only get finite values. A chunk fails just when it has a draw or completes a value that isn't finite, and then it changes nothing.
 - Unless it fails, `next(count)` returns `count` values.
-- From any point, `draws_needed(count)` draws complete just `count` values, and any fewer complete fewer. `draws_needed` never panics, and fails just when its answer is too large for an Int.
+- From any point, `draws_needed(count)` draws complete just `count` values, and fewer draws complete fewer. It fails just when its answer is too large for an Int.
 - A saved shaper or stream resumes exactly as it was, whatever its parts. The exception is a stream whose generator's state is all zeros, which is refused. Stet's `random` says that no seed leads there, but that isn't proved.
-- Given a good shock and finite coefficients, `autoregression` fails with `:unstable` just when they fail the stability test, and to pass that they have to pass at every lag, however many there are. With no past, `drift` lifts that refusal and no other. The test's arithmetic, and so where its edge lies, is only tested. So is that coefficients which pass are then accepted, unless the part's size would overflow.
-- The step that's used for an unstable drift adds to its shock each coefficient times the value that many steps back, for any number of coefficients. With no past, that a stream gives it your coefficients and shock, and uses its answer, is only tested.
-- A shaper whose one part is an unstable drift with a past turns its first draw into that step from the end of the past, plus the mean. It's then just as if the step had been added to the past, so every later value follows the formula too. Mixing it with other parts is only tested.
-- Given a good shock and finite coefficients, a past fails with `:not_finite` and the index of such a value if it has one, and otherwise with `:bad_past` if it's too short. An unstable drift takes every other past.
-- A stable drift only takes a past if its shock or all of its coefficients are 0. Which of those pasts it takes, and the values that it then gives, are only tested.
-- The step that's used for a stable autoregression runs every stage of its filter, and updates all of its memory. That a stream takes this step, and that it gives your formula, is only tested.
-- No score in a fit's `scores` is lower than its order's, and no shorter order's is equal. Working out the scores is only tested.
-- A fit scores no order above your `max_order`, or above a third of the recording's length if you give none.
-- A fit's `correlations.fitted` are worked out from the same filter that's in its `part`, and that has the fit's order. Working them out is only tested.
-- `fit` refuses a recording that's too short, constant or not finite, and no other.
-- A measured or predicted Allan deviation is finite. Overflows aside, `allan_deviation` fails just for a bad span or value, and `predicted_allan_deviation` just for a bad span, no parts, or a part that it doesn't cover. Which parts it covers is only tested.
-- No score in a sensor fit's seven is lower than its mix's, and no earlier mix's is equal. Its `parts` are that mix's, made from the sizes and octaves that it reports. Finding the sizes and the scores is only tested.
-- A sensor fit's `deviations.fitted` are just what `predicted_allan_deviation` gives for its `parts`, and `deviations.recorded` are just what `allan_deviation` gives for the recording.
-- `fit_sensor` refuses bad values, first spans and octaves, and a recording with fewer than 32 times `first_span` values. Otherwise it can only fail as constant, and then the deviation is 0 at every span, or as an overflow. That an overflow means an answer was too large to hold is only tested, here and above.
 
-The proofs don't cover running out of memory, which stops the program if you ask `next` for more values than the machine can hold.
+### Autoregression and drift
+These assume a shock that's finite and not negative, and finite coefficients. "Stable" and "unstable" mean what the package's stability test says. **That this test judges rightly is only tested,** and "Parts" above says where it doesn't.
+
+- `autoregression` fails with `:unstable` just when the coefficients are unstable. That it accepts the stable ones, unless their noise would overflow, is only tested.
+- With no past, `drift` lifts that refusal and no other.
+- A past with a value that isn't finite fails with `:not_finite`, and the index of such a value. Otherwise, one that's too short fails with `:bad_past`. An unstable drift takes every other past.
+- A stable drift refuses a past unless its shock is 0, or all of its coefficients are. What it does in those two cases is only tested.
+- An unstable drift with a past, alone in a shaper, follows its formula from the first value, with the mean added on top.
+
+For a drift with no past, a stable autoregression or a mix of parts, the formula is only tested from end to end. What's proved is one step inside: an unstable drift's step follows the formula, and a stable one's step uses and updates all of its memory.
+
+### Fitting an autoregression
+- `fit` refuses a recording that's too short, constant or not finite, and no other.
+- It takes the order with the lowest of its `scores`, and the shortest on a tie.
+- It scores no order above your `max_order`, or above a third of the recording's length if you give none. That it doesn't stop too early is only tested.
+- Its `part` has the order that it reports, and `correlations.fitted` are worked out from that very part.
+
+### Allan deviations and sensor fits
+- A measured or predicted Allan deviation is finite.
+- Overflows aside, `allan_deviation` fails just for a bad span or a value that isn't finite. `predicted_allan_deviation` fails just for a bad span, no parts, or a part that it doesn't cover. Which parts it covers is only tested.
+- `fit_sensor` refuses values that aren't finite, a bad `first_span` or `octaves`, and a recording with fewer than 32 times `first_span` values. Otherwise it only fails with `:overflow`, or with `:constant` when the deviation is 0 at every span.
+- It takes the mix with the lowest of its seven `scores`, and the earliest on a tie.
+- Its `parts` are made from that mix, and the sizes and octaves that it reports. That each size becomes the right kind of part, such as `pink_floor` a `pink_with_floor`, is only tested.
+- At each span that it lists, `deviations.fitted` is just what `predicted_allan_deviation` gives for its `parts`, and `deviations.recorded` is just what `allan_deviation` gives for the recording.
+
+For all three calls, it's only tested that `:overflow` means an answer was too large to hold.
 
 ## What's checked at run time
 - `resume` checks a save's checksum, that each filter's memory fits it, and that the parts which have had their turn are settled.
 - `fit` checks that the mean and deviation which it worked out are finite.
 - `fit_sensor` checks that its scores and sizes are finite.
+
+A save that fails its checks is refused with `:bad_save`. A fit that failed its checks would panic.
 
 ## What's only tested
 - Autoregression and drift follow their formula from end to end, with up to 80 coefficients and for long seasons.
