@@ -38,3 +38,50 @@ The answers on both sides of the jump agree. README.md warns that the time can g
 3. **A fit's `shock` and `coefficients` may not rebuild its noise.** Fit 52 weeks of `[5, 6, 6, 7, 9, 2, 1]`. `autoregression` refuses them, as NOTES.md allows. But `drift` accepts them, and with seed 1 its first 30 values stay under 2e-7, where those of `fitted.part` reach 2.4. Should README.md warn to keep the `part`, and not the numbers?
 
 The other gaps that I tried fail plainly, and only on far-fetched input: `[2, -1]` from `[1e308, 1e308]`, an overflow in a half-made value, and stable noise that's refused once it's smoothed seven times by 0.99.
+
+## 2027-01-08, of e288206
+A second look at the same code, where the review above didn't go. Two more bugs, both about time, and no wrong value.
+
+### What I tried
+- 2,600 Butterworth and Chebyshev filters (low-pass, high-pass and band-pass, with up to 40 coefficients) against 400 digits. Every verdict followed README's rule, and the 920 accepted ones had the right variance from their first value. The rule on sums refuses 21 stable ones, as README warns, such as an eighth-order low-pass at 0.003 of the sample rate.
+- The first values from 20,000 neighboring seeds. They were settled, and uncorrelated with each other.
+- 163,000 altered saves with their checksums put right. None panicked, hung or gave a value that isn't finite.
+- The tests as JavaScript and as Wasm, with their pinned values and old saves. All passed.
+- Both fits on 15 recordings with dropouts, warm-ups, hum, ringing and held readings, and sensor fits with pink nearly white or nearly a walk. None was refused or slow.
+- Changing one argument and comparing times: `first_span`, `octaves`, `max_order`, `last_lag`, a season's length and its coefficients.
+
+### Bug 1: a long season makes its values some 25 times slower if one coefficient is 0.6 and not 0.5
+The input is a weekly season in readings that come once a minute, where each value also leans on the last one. It asks for 30 weeks:
+
+```stet
+week = noise.autoregression(1.0, [0.6] + List.filled(10_078, 0.0) + [0.9, -0.54])
+var stream = noise.Stream([week], seed: 1)
+values = stream.next(302_400)
+```
+
+That should take about 12 s, as it does with other coefficients of the same count. In a built program it took nearly five minutes:
+
+| First coefficient | Last coefficient | Time of `next` |
+|-|-|-|
+| 0.5 | -0.45 | 12 s |
+| 0.6 | -0.54 | 290 s |
+| 0.9 | -0.81 | 124 s |
+| 0.95 | -0.855 | 10 s |
+
+On 10,000 values, each first coefficient that I tried from 0.51 to 0.8 was 25 to 32 times slower than 0.5. With a daily season of 1,440, 0.51 was five times slower. The slow values do follow their formula. These times are from an Intel Xeon, and README.md gives no warning.
+
+### Bug 2: a fit takes minutes to report correlations at long lags
+The input is a million values of `autoregression(1.0, [0.9])` from seed 1, with the correlations compared over half of the recording:
+
+```stet
+noise.fit(recording, last_lag: 500_000)
+```
+
+That took 189 s, where the same fit with the default `last_lag` took 0.24 s. It should take seconds: even plain Python got the same 500,001 recorded correlations, to within 3e-15, in 28 s. A `last_lag` of 100,000 took 35 s, and one of 10,000 on ten million values took 85 s. README.md says that a fit can be far off beyond its usual lags, which is a reason to ask for more, and its times for a fit don't mention `last_lag`.
+
+### For the owner to decide
+1. **A `max_order` near the recording's length finds a memory in white noise.** For 100 values of `white(1.0)` from seed 1, `fit(recording, max_order: 100)` takes order 99 with a shock of 0.027, where the default takes order 0. It went above order 33 for 157 of 200 seeds, and for all of them with `:aic`. That follows the stated score, but only a comment in the code warns of it. Should README.md, or should there be a cap?
+2. **The imitation of a steady hum has a different loudness for each seed.** Fit 20,000 values of `sin(2 * pi * t / 20)`, whose deviation is 0.707. The `largest_gap` is 0.004, but 20,000 values of `fitted.part` have a deviation of 0.19 with seed 1, and from 0.04 to 1.62 over seeds 1 to 100. It's the same with 1% of noise added. The variance is right over all seeds, but README's "the recording's mean and variance" reads as if it were right for each. Should it say so?
+3. **A sensor fit's `largest_gap` stays under 1 however much too loud the fit is.** The same hum gets a random walk whose Allan deviation is 2,860 times the recorded one at the longest span, and a gap of 0.9997. A fit that's half as loud as its recording would report 1. That's as README defines it. Should the gap be a share of the smaller of the two?
+4. **A fitted part can't be stored by itself.** `bytes.encode(fitted.part)` doesn't compile for a caller, and a saved Stream can't be given a new seed. So keeping the `part` (item 3 of the review above) only works across runs by saving a Shaper, and bringing your own draws. Should a Part be savable?
+5. **A daily season in readings that come once a second is slow to build.** `autoregression(1.0, List.filled(86_399, 0.0) + [0.9])` took 49 s, and then 0.3 ms a value. Should README.md give the cost of a long season?
