@@ -1,7 +1,7 @@
 # Notes
 
 ## Open questions about the spec
-- **May a drift with stable coefficients, such as `[0.999]`, start from a past?** It would then not be settled from its first value, which breaks rule 2, and its predicted Allan deviation would break rule 10. So that past is refused with `:bad_past`. It's only accepted if it has no effect, so that both rules still hold: every coefficient is 0, or the shock and each value that the drift would lean on are 0.
+None.
 
 ## Rules that must always hold
 1. The same random input gives me the same values, to the last bit, however I cut it into chunks and wherever I save and resume.
@@ -41,3 +41,4 @@ The owner has decided these:
 - The score that chooses the order is BIC, or AIC on request.
 - Coefficients also "blow up" if a disturbance would fade by less than one part in a billion at each step. That catches the likes of `[-0.7, 0.3]`, which are meant never to fade, but as floats are a hair inside the edge.
 - Only `[1]` is the plain random walk. So `[1, 0]` gets no predicted Allan deviation, and nor does another unstable drift whose shock is 0.
+- A drift with stable coefficients, such as `[0.999]`, can't start from a past, since it wouldn't be settled from its first value. Such a past is refused with `:bad_past`, unless it has no effect.
