@@ -1,0 +1,27 @@
+// An order near a recording's length can match any values at all, so a fit stops at half of it.
+
+import noise { Score, Stream, fit, white }
+
+fn hiss(count: Size, seed: Int) -> List<F64> {
+  var stream = Stream([white(1.0)], seed)
+  stream.next(count)
+}
+
+test "a large maximum finds no long memory in white noise" {
+  (score, order, shock) = each((Score.bic, 0, "0.92525"), (Score.aic, 2, "0.89302"))
+  fitted = fit(hiss(100, seed: 1), max_order: 100, score: score)
+  expect fitted.order() == order and fitted.shock.to_fixed(5) == shock
+  expect fitted.scores.size == 51 and fitted.correlations.recorded.size == 100
+  expect fitted.scores == fit(hiss(100, seed: 1), max_order: 50, score: score).scores
+  expect fit(hiss(101, seed: 1), max_order: 101, score: score).scores.size == 51
+}
+
+test "five values are fitted up to order 2, and two values up to order 1" {
+  fitted = fit([1.0, 3.0, 2.0, 5.0, 4.0], max_order: 4)
+  expect fitted.scores.map(score => score.to_fixed(4)) == ["0.0000", "1.6094", "3.0508"]
+  expect fitted.order() == 0 and fitted.shock == (2.0).sqrt()
+  expect fitted.correlations.recorded == [1.0, 0.0, 0.1, -0.4, -0.2]
+
+  pair = fit([1.0, 2.0], max_order: 5)
+  expect pair.scores.size == 2 and pair.order() == 1
+}
