@@ -66,6 +66,11 @@ pub fn fit(
     result.scores.size - 1 <= (max_order else (recording.size / 3))
   }
 
+  // Whatever the maximum, an order is judged on at least as many values as it has coefficients.
+  claim if succeeds {
+    every order in 0..result.scores.size { recording.size - order >= order }
+  }
+
   // The fitted correlations are those of the very filter that the fit hands out.
   claim if succeeds {
     result.part.filter is :stable(filter)

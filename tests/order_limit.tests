@@ -25,3 +25,19 @@ test "five values are fitted up to order 2, and two values up to order 1" {
   pair = fit([1.0, 2.0], max_order: 5)
   expect pair.scores.size == 2 and pair.order() == 1
 }
+
+test "every order is scored up to half the length, or the maximum if that's less" (
+  extra: u8,
+  max_order: u8,
+  seed: Int,
+  score: Score,
+) {
+  recording = hiss(2 + Int(extra), seed)
+  longest = min(Int(max_order), recording.size / 2)
+  fitted = fit(recording, max_order, score)
+  expect fitted.scores.size == longest + 1
+
+  capped = fit(recording, longest, score)
+  expect fitted.scores == capped.scores and fitted.coefficients == capped.coefficients
+  expect fitted.correlations == capped.correlations
+}
