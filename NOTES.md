@@ -8,7 +8,7 @@ None.
 2. The stable parts are settled from the first value, so I never have to throw away a warm-up. If my draws aren't normal, that goes for the mean and the covariances.
 3. Coefficients that would blow up, or that add up to 1 as I wrote them, are refused, unless I declared that part as drift.
 4. Pink noise has the same power in each of its octaves.
-5. A fit takes the order with the lowest score, and the shorter one on a tie.
+5. A fit takes the lowest score among orders up to half my recording's length, or up to my maximum if that's less. On a tie, it takes the shorter order.
 6. Every usable recording gets a fit with finite scores, whose noise stays settled. The correlations that it reports are those of my recording, and of that noise.
 7. I'm never handed an infinity or a NaN as noise, and a call that fails leaves my stream as it was.
 8. `draws_needed(count)` draws give me just `count` values.

@@ -80,11 +80,11 @@ A sum of all four kinds takes about 30 ns a value in chunks of 1000, or 125 ns o
 - **`fit`** is for those, or whenever it matters how each value follows from the last few. It only looks some dozens of values back, so even with a small `largest_gap`, it can be far off over a thousand. To check, compare `predicted_allan_deviation([fitted.part], span)` with `allan_deviation(recording, span)`.
 
 ## Fitting an autoregression
-`fit(recording, max_order = none, score = :bic, last_lag = none)` uses Burg's method for each order up to `max_order`, which for n values is by default the smaller of `10 * log10(n)` and `n / 3`, rounded down. It keeps the order with the lowest score, and the shortest of those that tie. The score is
+`fit(recording, max_order = none, score = :bic, last_lag = none)` uses Burg's method for each order up to `max_order`, which for n values is by default the smaller of `10 * log10(n)` and `n / 3`, rounded down. No order above `n / 2`, rounded down, is tried, and a larger `max_order` acts as that one does. It keeps the order with the lowest score, and the shortest of those that tie. The score is
 
     n * ln(the share of the variance that the order leaves unexplained) + penalty * order
 
-where the penalty is `ln(n)` for `:bic`, and 2 for `:aic`.
+where the penalty is `ln(n)` for `:bic`, and 2 for `:aic`. **A short recording can still be overfitted,** above all with `:aic` or a large `max_order`. Its fit then has a memory that's only chance, and too small a shock.
 
 Burg's method takes out the mean. For order p, it pairs the forward errors of order p - 1 with its backward errors p steps earlier, using only the n - p pairs inside the recording. The partial correlation is twice the sum of the pairs' products, over the sum of both errors' squares. Each order multiplies the unexplained share by 1 minus its partial correlation squared.
 
@@ -178,7 +178,7 @@ For a drift with no past, a stable autoregression or a mix of parts, the formula
 ### Fitting an autoregression
 - `fit` refuses a recording that's too short, constant or not finite, and no other.
 - It takes the order with the lowest of its `scores`, and the shortest on a tie.
-- It scores no order above your `max_order`, or above a third of the recording's length if you give none. That it doesn't stop too early is only tested.
+- It scores no order above half the recording's length or above your `max_order`, and none above a third of the length if you give no maximum. That it doesn't stop too early is only tested.
 - Its `part` has the order that it reports, and `correlations.fitted` are worked out from that very part.
 
 ### Allan deviations and sensor fits

@@ -51,7 +51,8 @@ pub fn Fit.order(self) -> Size { @coefficients.size }
 
 // Fits each order up to `max_order` by Burg's method, and keeps the one with the lowest score, or
 // the shortest of those that tie. For n values, `max_order` is 10 * log10(n) by default, or n / 3
-// if that's less, since the method overfits a very short recording. No order above n - 1 is tried.
+// if that's less, since the method overfits a very short recording. No order above n / 2 is tried,
+// whatever the maximum, since it would have too few values left to be judged on.
 //
 // The correlations are compared up to `last_lag`, which has to be less than n. By default that's
 // twice the larger of `max_order` and 10 * log10(n), or n - 1 if that's less.
@@ -91,7 +92,7 @@ pub fn fit(
   centered = Centered.of(recording) else fail :constant
 
   usual_order = usual_max_order(recording.size)
-  longest = min(max_order else min(usual_order, recording.size / 3), recording.size - 1)
+  longest = min(max_order else min(usual_order, recording.size / 3), recording.size / 2)
   compared = last_lag else min(2 * max(longest, usual_order), recording.size - 1)
 
   rotations = burg.rotations_for(recording, centered.offsets, longest)

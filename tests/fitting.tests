@@ -6,9 +6,9 @@ import ./precise_fit { precise_shocks }
 fn expect_textbook_fit(recording: [F64], max_order: Size, score: Score) {
   count = F64(recording.size)
   fitted = fit(recording, max_order, score)
-  shocks = precise_shocks(recording, max_order)
+  shocks = precise_shocks(recording, min(max_order, recording.size / 2))
 
-  expect fitted.scores.size == max_order + 1
+  expect fitted.scores.size == shocks.size
   for order, shock in shocks {
     penalty = F64(order) * if score is :bic { count.ln() } else { 2.0 }
     expected = count * (shock / shocks[0]).powi(2).ln() + penalty
@@ -28,7 +28,7 @@ test "it agrees with the textbook formulas" (kinds: Kinds, seed: Int, extra: u8,
   expect_textbook_fit(stream.next(7 + Int(extra)), max_order: 6, score: score)
 }
 
-test "it agrees with them when the last order has one pair, and that all but matches" {
+test "it agrees with them on seven values that an order of 6 would all but match" {
   var stream = Stream(parts_of([:silent, :trend, :weekly, :weekly]) + [white(0.05)], 6, mean: 7.0)
   expect_textbook_fit(stream.next(7), max_order: 6, score: :bic)
 }
@@ -71,11 +71,11 @@ test "by default, a short recording's orders stop at a third of its length, but 
   expect longer.correlations == fitted.correlations
 }
 
-test "an order whose pairs are all zeros has no partial correlation, and isn't scored" {
+test "a blip among zeros is scored up to half its length" {
   (unit, level) = each((1.0, 0.0), (0.1, 0.7))
   blip = [0.0, 1.0, 0.0, -1.0, 0.0, 0.0, 0.0].map(value => level + unit * value)
-  unexplained = [1.0, 1.0, 5.0 / 9.0, 5.0 / 9.0, 0.2, 0.2]
-  scores = List.filled_by(6, order => 7.0 * unexplained[order].ln() + 2.0 * F64(order))
+  unexplained = [1.0, 1.0, 5.0 / 9.0, 5.0 / 9.0]
+  scores = List.filled_by(4, order => 7.0 * unexplained[order].ln() + 2.0 * F64(order))
   expect_near(fit(blip, max_order: 6, score: :aic).scores, scores)
 }
 
@@ -113,7 +113,7 @@ test "the orders that it tries" {
   hiss = normal_draws(100, seed: 1)
   expect fit(hiss).scores.size == 21
   expect fit(hiss, max_order: 0).scores == [0.0]
-  expect fit(hiss, max_order: 5000).scores.size == 100
+  expect fit(hiss, max_order: 5000).scores.size == 51
   expect fit(hiss[..2]).scores.size == 1
   expect fit(hiss[..2], max_order: 1).scores.size == 2
   expect fit(hiss[..47]).scores.size == 16
