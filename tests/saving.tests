@@ -1,6 +1,7 @@
 import codec
 import crc
 import noise { Shaper, Stream, fit }
+import random
 import ./helpers { Kind, Kinds, bits, hourly_readings, normal_draws, parts_of }
 
 test "a stream can be saved and resumed between any chunks" (
@@ -64,12 +65,16 @@ const settled_walk_save =
     + "Rvr////vP+Lu8v6CNCTjPuIwS3Sm///vv+L03Pv9++xCP+LW03Qz/f/vP+I3vg3gsMRaP+JmAVfVcufvv+Jw9ktEDs"
     + "6zP5BKEMk="
 
+fn checksum_of(values: [F64]) -> u32 {
+  var written = List<u8>()
+  for value in values { written.put_le64(value.bits()) }
+  crc.crc32(0, written)
+}
+
 fn expect_next_hundred(save: Str, last: F64, checksum: u32) {
   var stream = Stream.resume(codec.from_base64(save) else panic("it's base64"))
   values = stream.next(100)
-  var written = List<u8>()
-  for value in values { written.put_le64(value.bits()) }
-  expect values[99] == last and crc.crc32(0, written) == checksum
+  expect values[99] == last and checksum_of(values) == checksum
 }
 
 test "a save goes on with its own filters, however they'd be built today" {
@@ -107,4 +112,19 @@ test "a stream's save and a shaper's aren't taken for each other" {
   parts = parts_of([:smooth])
   expect Shaper.resume(Stream(parts, seed: 1).save()) fails :bad_save
   expect Stream.resume(Shaper(parts).save()) fails :bad_save
+}
+
+// A new shaper of `autoregression(1.0, [1e-160] + List.filled(23, 1e-310))`, from a version that
+// kept partial correlations however faint they were.
+const faint_save: [u8] = embed "golden/faint_shaper.save"
+
+test "a save with faint coefficients goes on with the very same values, from draws of any size" {
+  var shaper = Shaper.resume(faint_save), generator = random.new(1)
+  expect shaper.save() == faint_save
+
+  lone_draw = List.filled(24, 0.0) + [1.0] + List.filled(30, 0.0)
+  scattered =
+    List.filled_by(2000, _ => (generator.float() - 0.5).ldexp(generator.below(2000) - 1080))
+  values = shaper.shape(lone_draw + scattered)
+  expect values[..3] == [1, 1e-160, 1.0000000001e-310] and checksum_of(values) == 0x330d888a
 }
