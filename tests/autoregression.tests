@@ -110,3 +110,18 @@ test "bad coefficients and shocks are refused" {
   expect autoregression(-1.0, [0.5]) fails :bad_size
   expect autoregression(1e308, [0.99]) fails :overflow
 }
+
+type Halvings = Int where 0 <= it <= 1074
+
+test "however faint a coefficient is, it's followed to within 1e-100 of the largest draw" (
+  halvings: Halvings,
+  draw_halvings: Halvings,
+) {
+  // A lone draw's echo is all that there is in the values after it, so nothing hides it.
+  coefficient = (0.5).ldexp(-halvings)
+  draw = (1e150).ldexp(-draw_halvings)
+  var shaper = Shaper([autoregression(1.0, [0.0, coefficient])])
+  values = shaper.shape([0.0, 0.0, draw, 0.0, 0.0])
+  echo = coefficient * draw
+  expect values[2].is_near(echo, 1e-15 * echo + 1e-100 * draw)
+}
