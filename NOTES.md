@@ -12,16 +12,17 @@ None.
 6. Every usable recording gets a fit with finite scores, whose noise stays settled. The correlations that it reports are those of my recording, and of that noise.
 7. I'm never handed an infinity or a NaN as noise, and a call that fails leaves my stream as it was.
 8. `draws_needed(count)` draws give me just `count` values.
-9. A save from an earlier version goes on with the very values that it would have given.
+9. A seed gives the very same values as in earlier versions, and a save from one goes on with the very values that it would have given.
 10. The predicted Allan deviation is that of the noise that the parts really make, from their first value on.
 11. Every usable recording gets a sensor fit with finite scores, whose fitted deviations are the prediction for the parts that it hands me.
 12. A sensor fit gives each mix its lowest score, to within 0.001. It takes the mix with the lowest, and the earlier one on a tie.
 13. An Allan deviation or a size that's too large to hold fails as an overflow.
 14. A drift that starts from my past follows its formula from the first value.
-15. Where I give no past, every part gives the very same values as it did before there were pasts.
+15. Where I give no past, every part gives the values that it did before there were pasts. With my own draws, one may differ by at most 1e-100 times the part's deviation times my largest draw.
 
 ## Other rules
 - The parts take turns at one sequence of random numbers, so adding or reordering parts changes the values of the others.
+- Stable parts with the same count of coefficients make their values at about the same speed. For that, a new part takes a partial correlation under 1e-150 as 0, while an earlier save keeps its own.
 - A size or a shock of 0 is allowed, and gives a silent part. An empty list of parts is refused.
 - A drift that starts from zeros, or from my past, takes its first step before its first value.
 - `drift` checks its shock, then that its coefficients are finite, then that its past is, and last whether the past can be used. The index in `:not_finite` counts from the start of the list that's at fault.

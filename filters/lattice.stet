@@ -13,7 +13,9 @@ pub type Lattice { rotations: List<Rotation>, memory: List<F64> }
 
 pub Lattice is Bytes
 
-pub fn Lattice.new(take rotations: List<Rotation>) -> Lattice { Lattice { rotations, memory: [] } }
+pub fn Lattice.new(rotations: [Rotation]) -> Lattice {
+  Lattice { rotations: rotations.map(rotation => rotation.zero_if_faint()), memory: [] }
+}
 
 // Returns the standard deviation of the part of a value that earlier ones don't predict.
 pub fn Lattice.shock(self) -> F64 {
@@ -71,7 +73,7 @@ fn Lattice.step(edit self, draw: F64) -> F64 {
 
   var value = draw
   for i in reverse 0..@memory.size {
-    (forward, backward) = @rotations[i].apply(value, @memory[i])
+    (forward, backward) = @rotations[i].apply_quickly(value, @memory[i])
     if i + 1 < @memory.size { @memory[i + 1] = backward }
     value = forward
   }
@@ -84,11 +86,11 @@ spec fn Lattice.forward_from(self, stage: Int, draw: F64) -> F64 {
   decreases @memory.size - stage
 
   if not (0 <= stage < @memory.size) { return draw }
-  @rotations[stage].apply(@forward_from(stage + 1, draw), @memory[stage]).0
+  @rotations[stage].apply_quickly(@forward_from(stage + 1, draw), @memory[stage]).0
 }
 
 spec fn Lattice.backward_from(self, stage: Int, draw: F64) -> F64 {
   require 0 <= stage < @memory.size
 
-  @rotations[stage].apply(@forward_from(stage + 1, draw), @memory[stage]).1
+  @rotations[stage].apply_quickly(@forward_from(stage + 1, draw), @memory[stage]).1
 }
