@@ -1,7 +1,7 @@
 // A long season's values, whose speed only shows in a built program.
 
 import noise { Stream, autoregression }
-import ./support/stopwatch { check, seconds_for }
+import ./stopwatch { check, seconds_for }
 
 fn seconds_for_week(first: F64, last: F64, expected: (F64, F64)) -> F64 {
   week = autoregression(1.0, [first] + List.filled(10_078, 0.0) + [0.9, last])

@@ -1,5 +1,5 @@
-// Times work for the scripts. They run side by side, so this counts the processor's time, and not
-// the clock's.
+// Times work for the scripts in test/. They run side by side, so this counts the processor's time,
+// and not the clock's.
 
 import unix
 
@@ -16,5 +16,7 @@ pub fn seconds_for<E>(work: fn() fails E) -> F64 fails E {
 }
 
 pub fn check(holds: Bool, rule: Str) {
-  if not holds { panic("this doesn't hold: {rule}") }
+  if holds { return }
+  Log.line("this doesn't hold: {rule}")
+  panic("a check failed")
 }

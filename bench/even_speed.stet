@@ -2,7 +2,7 @@
 
 import noise { Shaper, autoregression }
 import random
-import ./support/stopwatch { check, seconds_for }
+import ./stopwatch { check, seconds_for }
 
 const old_save: [u8] = embed "../tests/golden/faint_shaper.save"
 
