@@ -1,0 +1,48 @@
+// For a season, no span's predicted Allan deviation takes much longer than a longer span's does.
+
+import noise { autoregression, predicted_allan_deviation }
+import random
+import ./stopwatch { check, seconds_for }
+
+// Returns the coefficients after each value has also been made to lean on the one `lag` before it.
+fn leaning(coefficients: [F64], lag: Int, share: F64) -> List<F64> {
+  var longer = coefficients + List.filled(lag, 0.0)
+  longer[lag - 1] += share
+  for i, coefficient in coefficients { longer[i + lag] -= share * coefficient }
+  longer
+}
+
+fn check_spans(name: Str, coefficients: [F64]) {
+  part = autoregression(1.0, coefficients)
+  square = coefficients.size * coefficients.size
+  spans = List.filled_by(12, i => 3 << (2 * i)) + [square, square + 1]
+
+  var quickest_longer = F64.infinity()
+  for span in reverse spans.sorted() {
+    seconds =
+      seconds_for(() => check(predicted_allan_deviation([part], span) > 0.0, "it's positive"))
+    if seconds > 4.0 * quickest_longer {
+      Console.print("{name} takes {seconds} s at {span}, and {quickest_longer} s at a longer span")
+    }
+
+    check(seconds <= 4.0 * quickest_longer, "no span takes much longer than a longer one")
+    quickest_longer = min(quickest_longer, seconds)
+  }
+}
+
+fn main() {
+  var generator = random.new(1)
+  for _ in 0..4 {
+    period = 200 + generator.below(100)
+    share = generator.choice([0.9, -0.9, 0.99, 0.99999]) else panic("there are four")
+    first = 1.9 * generator.float() - 0.95
+    season = leaning([], period, share)
+    check_spans("a season of {period} and {share}", season)
+    check_spans("that season with a first coefficient of {first}", leaning(season, 1, first))
+    check_spans("that season with a shorter one", leaning(season, 24, 0.5))
+  }
+
+  var smooth = List<F64>()
+  for _ in 0..4 { smooth = leaning(smooth, 96, 0.999) }
+  check_spans("a season that's smoothed four times", smooth)
+}
