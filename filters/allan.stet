@@ -15,13 +15,7 @@ const two = Wide { high: 2.0 }
 pub fn expected_variance(weights: [Wide], span: Int, fade: fn(edit [Wide])) -> F64 {
   require span >= 1
 
-  // Up to here, a step for each lag costs less than a product of matrices for each doubling.
-  is_short = span <= weights.size * weights.size
-  half_square = if is_short {
-    by_steps(weights, span, fade)
-  } else {
-    by_doubling(weights, span, fade)
-  }
+  half_square = by_doubling(weights, span, fade) else by_steps(weights, span, fade)
 
   // A variance that's 0 to 32 digits could be rounded to either side of it.
   max(half_square.high, 0.0) / F64(span).powi(2)
@@ -43,15 +37,28 @@ fn by_steps(weights: [Wide], span: Int, fade: fn(edit [Wide])) -> Wide {
   total
 }
 
-// Returns the same, by building the span up from its binary digits.
-fn by_doubling(weights: [Wide], span: Int, fade: fn(edit [Wide])) -> Wide {
-  var sum = Sum.empty(weights.size)
+// Returns the same, by building the span up from its binary digits. It returns none as soon as the
+// echoes have spread so far that `by_steps` would be quicker.
+fn by_doubling(weights: [Wide], span: Int, fade: fn(edit [Wide])) -> Wide? {
+  cells = weights.size
+  if steps_are_quicker(span, span.bit_width(), cells, unfaded: cells) { return none }
+
+  var sum = Sum.empty(cells)
   for digit in reverse 0..span.bit_width() {
+    unfaded = sum.echoes.sum(echo => echo.count(cell => not has_faded(cell)))
+    if steps_are_quicker(span, digit + 1, cells, unfaded) { return none }
+
     sum.double()
     if ((span >> digit) & 1) == 1 { sum.add_a_value(weights, fade) }
   }
 
   sum.variance.minus(sum.covariance_with_next())
+}
+
+// A span takes two steps for each value. Each digit takes about as long as a step for each cell,
+// and another for every ten numbers in the echoes that haven't faded.
+fn steps_are_quicker(span: Int, digits_left: Int, cells: Size, unfaded: Int) -> Bool {
+  span <= digits_left * (cells + unfaded / 10) / 2
 }
 
 // What's known about the sum of a run of values.
