@@ -13,7 +13,7 @@ None.
 7. I'm never handed an infinity or a NaN as noise, and a call that fails leaves my stream as it was.
 8. `draws_needed(count)` draws give me just `count` values.
 9. A seed gives the very same values as in earlier versions, and a save from one goes on with the very values that it would have given.
-10. The predicted Allan deviation is that of the noise that the parts really make, from their first value on.
+10. At every span, the predicted Allan deviation is that of the noise that the parts really make, from their first value on.
 11. Every usable recording gets a sensor fit with finite scores, whose fitted deviations are the prediction for the parts that it hands me.
 12. A sensor fit gives each mix its lowest score, to within 0.001. It takes the mix with the lowest, and the earlier one on a tie.
 13. An Allan deviation or a size that's too large to hold fails as an overflow.
@@ -32,6 +32,7 @@ None.
 - A fit's `part` is always usable, even when its `coefficients` are so near the edge that `autoregression` would refuse them.
 - A sensor fit's first span is bad if it's under 1. One that's too large makes the recording too short.
 - A sensor fit reports the count of octaves that it tried, even if pink is left out, and doesn't round an odd one up.
+- For a season, no span's predicted Allan deviation takes much longer than a longer span's does.
 - An Allan deviation or a size that's too small to hold is rounded, perhaps to 0. A sensor fit's scores and largest gap are from before that rounding.
 
 The owner has decided these:

@@ -3,25 +3,30 @@
 import noise { autoregression, predicted_allan_deviation }
 import ./stopwatch { check, seconds_for }
 
-fn seconds_for_day(coefficient: F64, span: Int, expected: F64) -> F64 {
-  day = autoregression(1.0, List.filled(1439, 0.0) + [coefficient])
+fn seconds_to_predict(day: [F64], span: Int, expected: F64) -> F64 {
+  part = autoregression(1.0, day)
   seconds = seconds_for(() => {
-    predicted = predicted_allan_deviation([day], span)
+    predicted = predicted_allan_deviation([part], span)
     check(predicted.is_near(expected, 1e-12 * expected), "it agrees to 12 digits")
   })
 
-  Console.print("a day of {coefficient} takes {seconds} s at a span of {span}")
+  Console.print("{expected} takes {seconds} s at a span of {span}")
   seconds
 }
 
+fn plain_day(last: F64) -> List<F64> { List.filled(1439, 0.0) + [last] }
+
 fn main() {
-  longest = seconds_for_day(0.9, 2_073_601, 0.00691009248803)
-  for (coefficient, span, expected) in [
-    (0.9, 65_536, 0.0324759012078),
-    (0.9, 1_048_576, 0.00966986650745),
-    (0.99, 1_048_576, 0.0870852149416),
+  longest = seconds_to_predict(plain_day(0.9), 2_073_601, 0.00691009248803)
+  smoothed_day = [0.6] + List.filled(1438, 0.0) + [0.9, -0.54]
+  for (day, span, expected) in [
+    (plain_day(0.9), 65_536, 0.0324759012078),
+    (plain_day(0.9), 1_048_576, 0.00966986650745),
+    (plain_day(0.99), 1_048_576, 0.0870852149416),
+    // This one is from an earlier version, which took minutes over it.
+    (smoothed_day, 1_048_576, 0.024174664528312146),
   ] {
-    seconds = seconds_for_day(coefficient, span, expected)
+    seconds = seconds_to_predict(day, span, expected)
     check(seconds <= 3.0 * longest, "a shorter span takes at most three times as long")
   }
 }

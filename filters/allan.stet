@@ -106,15 +106,20 @@ fn Sum.echo_of(self, memory: [Wide]) -> List<Wide> {
 }
 
 // What's this faint is far below the last of the 32 digits.
-fn has_faded(cell: Wide) -> Bool { cell.high.abs() < 1e-60 }
+pub fn has_faded(cell: Wide) -> Bool { cell.high.abs() < 1e-60 }
 
-fn add_multiple(edit totals: [Wide], factor: Wide, terms: [Wide]) {
+// Left alone, it would fade on into the subnormal numbers, which are slow to multiply.
+pub fn zero_if_faded(cell: Wide) -> Wide {
+  if has_faded(cell) { zero } else { cell }
+}
+
+pub fn add_multiple(edit totals: [Wide], factor: Wide, terms: [Wide]) {
   require totals.size == terms.size
 
   for i in 0..totals.size { totals[i] = totals[i].plus(factor.times(terms[i])) }
 }
 
-fn dot(a: [Wide], b: [Wide]) -> Wide {
+pub fn dot(a: [Wide], b: [Wide]) -> Wide {
   require a.size == b.size
 
   var total = zero

@@ -2,8 +2,9 @@
 // rounding, it gives the same values as the usual weighted sum of earlier ones.
 
 import bytes { Bytes }
-import ./allan
-import ./rotation { Rotation }
+import ./allan { zero_if_faded }
+import ./folding
+import ./rotation { Rotation, WideRotation }
 import ./wide { Wide }
 
 // `memory[0]` is the latest value. Each later cell is the part of an earlier value that the values
@@ -43,16 +44,32 @@ pub fn Lattice.allan_variance(self, span: Int) -> F64 {
 
   rotations = @rotations.map(rotation => rotation.widened())
   weights = List.filled_by(rotations.size, i => Wide { high: if i == 0 { 1.0 } else { 0.0 } })
-  allan.expected_variance(weights, span, (edit memory) => {
-    var value = Wide { high: 0.0 }
-    for i in reverse 0..memory.size {
-      (forward, backward) = rotations[i].apply(value, memory[i])
-      if i + 1 < memory.size { memory[i + 1] = backward }
-      value = forward
+
+  // Folding starts with a step for each cell, which is all that a shorter span needs.
+  if span > rotations.size / 2 {
+    var echo = copy weights, covariances = List<Wide>()
+    for _ in rotations {
+      covariances.push(echo[0])
+      fade(rotations, edit echo)
     }
 
-    memory[0] = value
-  })
+    sines = rotations.map(rotation => rotation.sine)
+    if folding.expected_variance(sines, covariances, span) is some(variance) { return variance }
+  }
+
+  allan.expected_variance(weights, span, (edit memory) => fade(rotations, edit memory))
+}
+
+// Takes a step with a draw of 0.
+fn fade(rotations: [WideRotation], edit memory: [Wide]) {
+  var value = Wide { high: 0.0 }
+  for i in reverse 0..memory.size {
+    (forward, backward) = rotations[i].apply(value, memory[i])
+    if i + 1 < memory.size { memory[i + 1] = zero_if_faded(backward) }
+    value = forward
+  }
+
+  memory[0] = zero_if_faded(value)
 }
 
 pub fn Lattice.draws_to_settle(self) -> Size { @rotations.size - @memory.size }

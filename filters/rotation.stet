@@ -37,7 +37,7 @@ pub fn Rotation.apply_quickly(self, input: F64, memory: F64) -> (F64, F64) {
 }
 
 // A Rotation with 32 digits.
-pub type WideRotation { sine: Wide, cosine: Wide }
+pub type WideRotation { pub readonly sine: Wide, cosine: Wide }
 
 // The squares of a rounded sine and cosine don't quite add up to 1. That's put right here, since it
 // can be more than all that a smooth filter's value changes by in a step.

@@ -1,0 +1,120 @@
+// A settled autoregression's expected Allan variance, in a time that grows with the square of its
+// order, where `allan` can take the cube.
+//
+// That variance is a weighted sum of covariances. They follow the autoregression's own formula, so
+// the weight of any lag can be folded back onto the lags below its order. For a very smooth signal,
+// those weights are huge and cancel, so this keeps track of how far rounding may have moved them.
+
+import ./allan { add_multiple, dot, has_faded, zero_if_faded }
+import ./wide { Wide }
+
+const zero = Wide { high: 0.0 }
+const one = Wide { high: 1.0 }
+
+// The share of a number that rounding may cost it, with a margin of a hundred.
+const rounding = 1e-30
+
+// `sines` are a lattice's, and `covariances` are from lag 0 up, where the variance is 1. Returns
+// none unless the answer has 14 good digits.
+pub fn expected_variance(sines: [Wide], covariances: [Wide], span: Int) -> F64? {
+  require span >= 1, not sines.is_empty(), covariances.size == sines.size
+
+  formula = formula_of(sines)
+  lag_zero = Lags.exactly([one])
+  lag_one = Lags.exactly([zero, one])
+  nothing = Lags.exactly([])
+
+  // The span is built up from its binary digits. For a run of m values, `end` is lag m, `run` is
+  // all the lags below it, `variance` is that of the values' sum, and `with_next` is that sum's
+  // covariance with the next run's.
+  var end = lag_zero, run = nothing, variance = nothing, with_next = nothing
+  for digit in reverse 0..span.bit_width() {
+    variance = variance.plus(with_next).scaled(2.0)
+    run = run.plus(end.times(run, formula))
+    end = end.times(end, formula)
+    if ((span >> digit) & 1) == 1 {
+      variance = variance.plus(lag_zero).plus(lag_one.times(run, formula).scaled(2.0))
+      run = run.plus(end)
+      end = lag_one.times(end, formula)
+    }
+
+    with_next = lag_one.times(run.times(run, formula), formula)
+  }
+
+  difference = variance.plus(with_next.scaled(-1.0))
+  half_square = dot(difference.weights, covariances[..difference.weights.size]).high
+  if not (difference.error < 1e-14 * half_square) { return none }  // This catches a NaN too.
+  half_square / F64(span).powi(2)
+}
+
+// Returns a lattice's coefficients, with the one for the oldest value first.
+fn formula_of(sines: [Wide]) -> List<Wide> {
+  claim result.size == sines.size
+
+  var formula = List<Wide>()
+  for sine in sines {
+    var longer = [sine] + formula
+    add_multiple(edit longer[1..], zero.minus(sine), formula.reversed())
+    formula = longer.map(zero_if_faded)
+  }
+
+  formula
+}
+
+// A weight for each lag, from 0 up. Two of these multiply as polynomials do, by adding their lags.
+type Lags {
+  weights: List<Wide>,
+  // The most that it can magnify an error, since no covariance is above the variance.
+  gain: F64,
+  // How far rounding may have moved the sum that it stands for.
+  error: F64,
+}
+
+fn Lags.exactly(weights: [Wide]) -> Lags { Lags { weights, gain: size_of(weights), error: 0.0 } }
+
+fn Lags.scaled(self, factor: F64) -> Lags {
+  Lags {
+    weights: @weights.map(weight => weight.times(Wide { high: factor })),
+    gain: @gain * factor.abs(),
+    error: @error * factor.abs(),
+  }
+}
+
+fn Lags.plus(self, other: Lags) -> Lags {
+  var weights = copy @weights
+  weights.grow_to(other.weights.size, zero)
+  add_multiple(edit weights[..other.weights.size], one, other.weights)
+  size = size_of(weights)
+  Lags {
+    weights,
+    gain: min(@gain + other.gain, size),
+    error: @error + other.error + rounding * size,
+  }
+}
+
+// The result has no more weights than the formula does.
+fn Lags.times(self, other: Lags, formula: [Wide]) -> Lags {
+  var weights = List.filled(@weights.size + other.weights.size, zero)
+  for lag, weight in @weights {
+    if has_faded(weight) { continue }
+    add_multiple(edit weights[lag..lag + other.weights.size], weight, other.weights)
+  }
+
+  var folded = 0.0
+  for lag in reverse formula.size..weights.size {
+    weight = weights[lag]
+    if has_faded(weight) { continue }
+    add_multiple(edit weights[lag - formula.size..lag], weight, formula)
+    folded += weight.high.abs()
+  }
+
+  kept = weights.first_items(formula.size).map(zero_if_faded)
+  rounded = size_of(@weights) * size_of(other.weights) + folded * size_of(formula)
+  Lags {
+    gain: min(@gain * other.gain, size_of(kept)),
+    error: @error * (other.gain + other.error) + other.error * @gain + rounding * rounded,
+    weights: kept,
+  }
+}
+
+fn size_of(weights: [Wide]) -> F64 { weights.sum(weight => weight.high.abs()) }
