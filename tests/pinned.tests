@@ -29,3 +29,17 @@ test "drifts with no past give the very values that they used to" {
   values = drifts.flat_map(coefficients => values_of([drift(0.3, coefficients)]))
   expect checksum(values) == 0x4ff94a5f
 }
+
+// These are from before long lags were worked out all at once.
+test "a fit with the default order and last lag reports the very numbers that it used to" {
+  var shaper = Shaper([white(0.3), autoregression(0.7, [1.2, -0.9, 0.1])])
+  var generator = random.new(1)
+  recording = shaper.shape(List.filled_by(200_000, _ => generator.float() - 0.5))
+  numbers = [2, 5, 300, recording.size].flat_map(count => {
+    fitted = fit(recording[..count])
+    report = fitted.correlations
+    fitted.scores + fitted.coefficients + report.recorded + report.fitted + [report.rms_gap]
+  })
+
+  expect checksum(numbers) == 0x24465c04
+}
