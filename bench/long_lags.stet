@@ -1,0 +1,40 @@
+// A fit's correlations at long lags, whose speed only shows in a built program.
+
+import noise { Lag, Stream, fit, white }
+import ./stopwatch { check, seconds_for }
+
+const count = 1_000_000
+
+// Returns the seconds that a default fit of white noise takes, which is a fraction of one.
+fn usual_seconds() -> F64 {
+  var stream = Stream([white(1.0)], seed: 1)
+  recording = stream.next(count)
+  seconds_for(() => check(fit(recording).order() == 0, "white noise has no memory"))
+}
+
+fn check_time(name: Str, recording: [F64], last_lag: Lag, limit: F64) {
+  seconds = seconds_for(() => {
+    report = fit(recording, last_lag: last_lag).correlations
+    check(report.recorded.size == last_lag + 1, "every lag is reported")
+  })
+
+  Console.print("{name} takes {seconds} s to lag {last_lag}, and may take {limit} s")
+  check(seconds <= limit, "a fit takes seconds at any last lag")
+}
+
+fn check_alternation(limit: F64) {
+  recording = List.filled_by(count, t => [1.0, -1.0][t % 2])
+  fitted = fit(recording, last_lag: 500_000)
+  check(fitted.order() == 1 and fitted.correlations.recorded[0] == 1.0, "it has order 1")
+  for lag, correlation in fitted.correlations.recorded {
+    expected = recording[lag] * F64(count - lag) / F64(count)
+    check(correlation.is_near(expected, 1e-12), "each correlation is the share that's paired")
+  }
+
+  check_time("an alternation", recording, 500_000, limit)
+}
+
+fn main() {
+  limit = 15.0 * usual_seconds()
+  check_alternation(limit)
+}
