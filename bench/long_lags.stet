@@ -1,6 +1,6 @@
 // A fit's correlations at long lags, whose speed only shows in a built program.
 
-import noise { Lag, Stream, fit, white }
+import noise { Lag, Stream, autoregression, fit, pink, white }
 import ./stopwatch { check, seconds_for }
 
 const count = 1_000_000
@@ -36,5 +36,19 @@ fn check_alternation(limit: F64) {
 
 fn main() {
   limit = 15.0 * usual_seconds()
+
+  // The last two are fitted with long orders, whose own correlations take time too.
+  for (name, part) in [
+    ("a short memory", autoregression(1.0, [0.9])),
+    ("a season", autoregression(1.0, List.filled(59, 0.0) + [0.6])),
+    ("pink noise", pink(1.0, 24)),
+  ] {
+    var stream = Stream([part], seed: 1)
+    recording = stream.next(count)
+    for last_lag in [300, 500, 3000, 30_000, count - 1] {
+      check_time(name, recording, last_lag, limit)
+    }
+  }
+
   check_alternation(limit)
 }

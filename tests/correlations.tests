@@ -113,3 +113,30 @@ test "so is that of a fit whose coefficients would be refused" {
   expect autoregression(fitted.shock, fitted.coefficients) fails :unstable
   expect_settled_as_reported(ramp, max_order: 20)
 }
+
+test "the recorded correlations are the recording's, however far out they're compared" (
+  kinds: Kinds,
+  seed: Int,
+  extra: u16,
+  unpaired: u8,
+) {
+  var source = Stream(parts_of(kinds) + [white(0.05)], seed)
+  recording = source.next(400 + Int(extra) % 700)
+  last_lag = recording.size - 1 - unpaired
+  recorded = fit(recording, max_order: 1, last_lag: last_lag).correlations.recorded
+
+  expect recorded.size == last_lag + 1 and recorded[0] == 1.0
+  variance = plain_covariance(recording, 0)
+  for lag, correlation in recorded {
+    expect correlation.is_near(plain_covariance(recording, lag) / variance, 1e-13)
+  }
+}
+
+test "the fitted correlations are the noise's, until they're too small to hold" {
+  var source = Stream([autoregression(1.0, [each(0.1, 0.6, -0.8, 0.99)])], seed: 1)
+  fitted = fit(source.next(5000), max_order: 1, last_lag: 4999)
+  for lag, correlation in fitted.correlations.fitted {
+    expected = fitted.coefficients[0].pow(F64(lag))
+    expect correlation.is_near(expected, 1e-12 * expected.abs() + F64.smallest_normal())
+  }
+}
