@@ -1,7 +1,7 @@
 # Notes
 
 ## Open questions about the spec
-None.
+- **May a recorded correlation move by more than 1e-12 where the old one was that far off?** Past a `last_lag` of 500, they're within about 1e-15 of the exact ones. The old sums lost more on a long, repeating recording: 5e-13 on a million values, and 2e-12 on ten million. There the exact ones are given, since rule 6 asks for my recording's own.
 
 ## Rules that must always hold
 1. The same random input gives me the same values, to the last bit, however I cut it into chunks and wherever I save and resume.
@@ -9,7 +9,7 @@ None.
 3. Coefficients that would blow up, or that add up to 1 as I wrote them, are refused, unless I declared that part as drift.
 4. Pink noise has the same power in each of its octaves.
 5. A fit takes the lowest score among orders up to half my recording's length, or up to my maximum if that's less. On a tie, it takes the shorter order.
-6. Every usable recording gets a fit with finite scores, whose noise stays settled. The correlations that it reports are those of my recording, and of that noise.
+6. Every usable recording gets a fit with finite scores, whose noise stays settled. The correlations that it reports are those of my recording, and of that noise, at every lag.
 7. I'm never handed an infinity or a NaN as noise, and a call that fails leaves my stream as it was.
 8. `draws_needed(count)` draws give me just `count` values.
 9. A seed gives the very same values as in earlier versions, and a save from one goes on with the very values that it would have given.
@@ -30,6 +30,7 @@ None.
 - `fit` refuses a recording that has fewer than 2 values, never varies or holds a value that isn't finite. It also refuses a `last_lag` that it's too short for.
 - If the errors that an order would pair are all zeros, or only rounding, it has no partial correlation. It isn't scored, and no longer order is tried.
 - A fit's `part` is always usable, even when its `coefficients` are so near the edge that `autoregression` would refuse them.
+- A recorded correlation's last digits can depend on `last_lag`, but lag 0 is always exactly 1. Past lag 500, fitted correlations that have faded to about 1e-308 are reported as 0.
 - A sensor fit's first span is bad if it's under 1. One that's too large makes the recording too short.
 - A sensor fit reports the count of octaves that it tried, even if pink is left out, and doesn't round an odd one up.
 - For a season, no span's predicted Allan deviation takes much longer than a longer span's does.

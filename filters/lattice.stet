@@ -32,7 +32,15 @@ pub fn Lattice.correlations(self, last_lag: Size) -> List<F64> {
 
   memory = List.filled_by(@rotations.size, i => if i == 0 { 1.0 } else { 0.0 })
   var echo = Lattice { rotations: @rotations, memory }, correlations: List<F64> = [1.0]
-  for _ in 0..last_lag { correlations.push(echo.step(0.0)) }
+  for lag in 1..=last_lag {
+    correlations.push(echo.step(0.0))
+
+    // An echo can stick among the subnormal numbers, which are slow to multiply. The first look is
+    // past any fit's usual last lag, so those fits keep their last bits.
+    if lag % 500 == 0 and echo.memory.all(cell => cell.abs() < F64.smallest_normal()) { break }
+  }
+
+  correlations.grow_to(last_lag + 1, 0.0)
   correlations
 }
 

@@ -2,6 +2,11 @@
 
 import math
 import ../filters/wide { Wide }
+import ./fourier
+
+// Up to here, a pass over the values for each lag is quicker than a transform. It's above any fit's
+// usual last lag, so those fits keep their last bits.
+const last_short_lag = 500
 
 // `offsets` are the distances from the mean, in a unit of their own, and `energy` is the sum of
 // their squares.
@@ -69,6 +74,7 @@ pub fn Centered.correlations(self, last_lag: Size) -> List<F64> {
   require last_lag < @size()
   claim result.size == last_lag + 1
 
+  if last_lag > last_short_lag { return fourier.correlations(@offsets, last_lag) }
   List.filled_by(
     last_lag + 1,
     lag => math.dot(@offsets[..@offsets.size - lag], @offsets[lag..]) / @energy,
