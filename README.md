@@ -90,11 +90,13 @@ Burg's method takes out the mean. For order p, it pairs the forward errors of or
 
 | In the result | What it is |
 |-|-|
-| `part`, `mean` | Give these to a Stream or a Shaper, for noise with the recording's mean and variance. |
+| `part`, `mean` | Give these to a Stream or a Shaper, for noise with the recording's mean and variance, taken over all seeds. |
 | `order()`, `coefficients`, `shock` | The autoregression that was chosen. |
 | `scores` | The score of each order, from 0 up. |
 | `correlations.recorded`, `correlations.fitted` | The correlations of the recording and of the fit, at lags 0 to `last_lag`. By default that's twice the larger of `max_order` and `10 * log10(n)` rounded down, or n - 1 if that's less. |
 | `correlations.largest_gap`, `correlations.rms_gap` | How far apart those are. Every lag from 1 counts, and they needn't agree even up to the fit's order. |
+
+**One stream can be far louder or quieter than the recording if that's a steady hum or a fixed pattern.** The variance holds over all seeds, but such noise keeps the loudness that it starts with for a very long time. For 20,000 values of `sin(2πt / 20)`, whose deviation is 0.707, as many values of the imitation have a deviation of 0.19 with seed 1, and from 0.04 to 1.62 with other seeds.
 
 A fit stops at the first order whose errors are so small that rounding could sway its score, and leaves that order out unless it's exact. **Such an order is exact if its partial correlation is within 1e-13 of 1 or -1, and is then taken to be just that far inside.** So an exact order multiplies the unexplained share by 2e-13, its score is finite, and its shock is under 4.5e-7 of the recording's deviation.
 

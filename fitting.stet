@@ -23,8 +23,8 @@ fn Score.penalty(self, count: Size) -> F64 {
 }
 
 pub type Fit {
-  // This starts settled, with the recording's variance. Its mean is 0, so give `mean` to the
-  // stream.
+  // This starts settled, with the recording's variance over all seeds, though one stream of a hum
+  // can be far from it. Its mean is 0, so give `mean` to the stream.
   pub readonly part: Part,
   pub readonly mean: F64,
   // These two describe the part, in the terms of `autoregression`.

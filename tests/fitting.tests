@@ -1,5 +1,6 @@
+import math { tau }
 import noise { Score, Stream, autoregression, fit, white }
-import ./helpers { Kinds, hourly_readings, normal_draws, parts_of }
+import ./helpers { Kinds, draw_weights, hourly_readings, normal_draws, parts_of }
 import ./plain_fit { plain_coefficients }
 import ./precise_fit { precise_shocks }
 
@@ -142,4 +143,14 @@ test "a recording that swings between the largest F64s is fitted" {
   fitted =
     fit(List.filled(half, F64.max_value()) + List.filled(half, -F64.max_value()), max_order: 0)
   expect fitted.shock == F64.max_value()
+}
+
+test "the imitation of a hum has its variance over all seeds, but not in each stream" {
+  fitted = fit(List.filled_by(20_000, t => (tau * F64(t) / 20.0).sin()))
+  weights = draw_weights([fitted.part], 100)
+  expect weights.all(row => math.dot(row, row).is_near(0.5, 1e-9))
+
+  var stream = Stream([fitted.part], seed: 1)
+  values = stream.next(20_000)
+  expect (math.dot(values, values) / 20_000.0).sqrt().to_fixed(2) == "0.19"
 }
