@@ -22,7 +22,7 @@
 
 ## Other rules
 - The parts take turns at one sequence of random numbers, so adding or reordering parts changes the values of the others.
-- Stable parts with the same count of coefficients make their values at about the same speed. For that, a new part takes a partial correlation under 1e-150 as 0, while an earlier save keeps its own.
+- Stable parts with the same count of coefficients make their values at about the same speed. An earlier version's save does too, and keeps even its faintest partial correlations.
 - A size or a shock of 0 is allowed, and gives a silent part. An empty list of parts is refused.
 - A drift that starts from zeros, or from my past, takes its first step before its first value.
 - `drift` checks its shock, then that its coefficients are finite, then that its past is, and last whether the past can be used. The index in `:not_finite` counts from the start of the list that's at fault.

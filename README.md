@@ -73,7 +73,20 @@ So a stable drift only takes a past that has no effect: its coefficients are all
 
 Every failure is a `noise.Problem`. If a chunk would reach a value that's too large for an F64, as a drift that blows up will, the call fails with `:overflow` and changes nothing. A chunk whose own values are finite succeeds, even if a half-made value or a filter's memory has overflowed in it. That overflow can block every later value: each chunk that would complete the spoiled one fails, whatever its draws.
 
-A sum of all four kinds takes about 30 ns a value in chunks of 1000, or 125 ns one at a time. A later version of Stet may change the last digits of `normal()`, and so of a Stream. A Shaper doesn't use it.
+A sum of all four kinds takes about 60 ns a value in chunks of 1000, or 200 ns one at a time. A later version of Stet may change the last digits of `normal()`, and so of a Stream. A Shaper doesn't use it.
+
+### What a long season costs
+A season has a coefficient for each step of its length, and zeros cost as much as any others. Building the part grows with the square of that length, and making a value grows in proportion to it. A predicted Allan deviation grows with the square, and with the count of digits in its span.
+
+| Length | Building it | Each value | A prediction at a span of a million | At the longest span |
+|-|-|-|-|-|
+| 1,440, a day of minutes | 0.02 s | 5 µs | 0.3 s | 0.8 s |
+| 10,080, a week of minutes | 0.6 s | 35 µs | 10 s | 40 s |
+| 86,400, a day of seconds | 50 s | 0.3 ms | About 10 minutes, by estimate | About 50 minutes, by estimate |
+
+Stable parts with the same count of coefficients make their values at about the same speed. For that, a new part takes a partial correlation under 1e-150 as 0, which moves a value by at most 1e-100 times the part's deviation times the largest draw. A seed's values are too large for that to show.
+
+Your own draws can still slow a part down as much as thirty times if they're smaller than about 1e-150, or are 0 for so long that the noise dies away. Some processors are that slow with numbers under 1e-308.
 
 ## Which fit to use
 - **`fit_sensor`** is for a sensor at rest, or whenever it matters how the noise averages out over long stretches. It matches the Allan deviation, out to an eighth of the recording. It can't imitate ringing, a season or smoothing.
@@ -100,7 +113,7 @@ Burg's method takes out the mean. For order p, it pairs the forward errors of or
 
 A fit stops at the first order whose errors are so small that rounding could sway its score, and leaves that order out unless it's exact. **Such an order is exact if its partial correlation is within 1e-13 of 1 or -1, and is then taken to be just that far inside.** So an exact order multiplies the unexplained share by 2e-13, its score is finite, and its shock is under 4.5e-7 of the recording's deviation.
 
-A fit's part is always stable, so remove a trend first if you don't want it imitated as slow wandering. A million values take about 0.15 s to fit, and ten million take two or three seconds. A recording with next to no noise is fitted with 32 digits, which can take ten to twenty times as long.
+A fit's part is always stable, so remove a trend first if you don't want it imitated as slow wandering. A million values take about 0.2 s to fit, and ten million take about 4 s. Any `last_lag` at most about doubles that. A recording with next to no noise is fitted with 32 digits, which can take ten to twenty times as long.
 
 ## Allan deviation
 | Call | What it does |
@@ -110,7 +123,7 @@ A fit's part is always stable, so remove a trend first if you don't want it imit
 
 An answer that's too large for an F64 fails with `:overflow`, here and in `pink_with_floor` and `fit_sensor`.
 
-Up to order 80, a prediction takes under 0.1 s at any span. At long spans the time can grow with the cube of the order, to 4 s for 365 coefficients that fade slowly.
+Up to order 80, a prediction takes under 0.1 s at any span, and "What a long season costs" has the times for longer ones. No span takes much longer than a longer one does. A part that's very near the edge of stability in several ways at once, such as a season that hardly fades and also rings, can need a slower method. Its time at long spans grows with the cube of the order, to 4 s for 365 coefficients.
 
 ## Fitting a sensor
 `fit_sensor(recording, first_span = 1, octaves = none, score = :bic)` tries seven mixes: white; pink; walk; white and pink; white and walk; pink and walk; all three. Each gets the sizes that minimize its score. The lowest score wins, and the earlier mix on a tie. For n values, the score is the penalty for each part, as in `fit`, plus the sum over the spans m of
@@ -218,4 +231,7 @@ A save that fails its checks is refused with `:bad_save`. A fit that failed its 
 - A sensor fit's winning score follows its formula, and going downhill finds no lower score for any mix. The search finds the deepest of several valleys.
 - Recordings of extreme values, from 5e-324 to 1e306, get a sensor fit with finite scores.
 - A sensor fit finds the sizes that went in: one part to within 3% from 10,000 values, and white, pink and a walk to within 1%, 4% and 25% from 500,000.
-- A damaged save is refused, and saves from the package's earlier versions go on with the same values. Parts and fits give the values that they did before there were sensor fits or pasts.
+- A prediction's quick method agrees with its slower one to 13 digits, up to order 28 and out to the edge of stability.
+- Past lag 500, a fit's recorded correlations agree with their definition, and its fitted ones with their formula at order 1.
+- Stable parts of one order make their values at about one speed, even from an earlier save. A season's prediction is about as quick at shorter spans as at longer ones, and a fit of a million values is quick at any last lag. The scripts in test/ time those, with the programs in bench/.
+- A damaged save is refused, and saves from the package's earlier versions go on with the same values. Parts and default fits give the values that they did before there were sensor fits or pasts.
