@@ -4,7 +4,6 @@
 // of rotations, the long-run state is just one fresh random number in each memory cell. And since a
 // rotation adds no energy, rounding a filter's angles can't make it blow up.
 
-import hint
 import ./wide { Wide }
 
 pub data Rotation { sine: F64, cosine: F64 }
@@ -26,11 +25,8 @@ pub fn Rotation.zero_if_faint(self) -> Rotation {
 // Returns just what `apply` does, but leaves out a faint sine's products where they'd be rounded
 // away. An earlier version's save can have such sines, and has to go on to the last bit.
 pub fn Rotation.apply_quickly(self, input: F64, memory: F64) -> (F64, F64) {
-  if @is_faint() {
-    hint.cold_path()
-    if input.abs() < 1e100 * memory.abs() and memory.abs() < 1e100 * input.abs() {
-      return (@cosine * input, @cosine * memory)
-    }
+  if @is_faint() and input.abs() < 1e100 * memory.abs() and memory.abs() < 1e100 * input.abs() {
+    return (@cosine * input, @cosine * memory)
   }
 
   @apply(input, memory)
