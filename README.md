@@ -33,7 +33,7 @@ fn main() {
 | `drift(shock, coefficients = [1.0], past = none)` | The same, but any finite coefficients are allowed, and the default is a random walk. Unstable ones start from your `past`, or from zeros if you give none. Stable ones, such as `[0.999]`, start settled. |
 
 Coefficients are unstable if either of these holds:
-- A disturbance doesn't fade by more than one part in a billion a step.
+- A disturbance doesn't fade by more than one part in a billion a step. That catches the likes of `[-0.7, 0.3]`, which are meant never to fade, but as floats are a hair inside the edge.
 - Their sum differs from 1 by at most 1e-15 times the sum of their absolute values. That catches a random walk however much it's been smoothed, at the price of refusing a few coefficients that are truly stable.
 
 An undamped oscillation that rounding has made stable can still pass, and then starts at a huge value.
@@ -65,8 +65,8 @@ So a stable drift only takes a past that has no effect: its coefficients are all
 | Call | What it does |
 |-|-|
 | `Stream(parts, seed, mean = 0.0)` | Adds up the parts and the mean, using `random.new(seed).normal()` for its random numbers. Only the seed's low 64 bits count. |
-| `stream.next(count)` | Returns the next `count` values. |
-| `Shaper(parts, mean = 0.0)` | The same, from your own random numbers, called draws. They should be independent, with a mean of 0 and a variance of 1. If they aren't normal, the first values have the long-run mean and covariances, but not the long-run distribution. |
+| `stream.next(count)` | Returns the next `count` values. There's no largest count. |
+| `Shaper(parts, mean = 0.0)` | The same, from your own random numbers, called draws. They should be independent, with a mean of 0 and a variance of 1. If they aren't normal, the first values have the long-run mean and covariances, but not the long-run distribution. With draws of ±1, `autoregression(1.0, [0.999])` always starts near ±22. |
 | `shaper.shape(draws)` | Takes any number of draws, and returns the values that they complete. |
 | `shaper.draws_needed(count)` | Says how many draws the next `count` values take. It's one for each part and value, and a few more at the start. It fails with `:too_many_draws` if that's too large for an Int. |
 | `save()`, `Stream.resume(saved)`, `Shaper.resume(saved)` | Turn either one into bytes and back. A damaged save fails with `:bad_save`. |
@@ -84,7 +84,7 @@ A season has a coefficient for each step of its length, and zeros cost as much a
 | 10,080, a week of minutes | 0.6 s | 35 µs | 10 s | 40 s |
 | 86,400, a day of seconds | 50 s | 0.3 ms | About 10 minutes, by estimate | About 50 minutes, by estimate |
 
-Stable parts with the same count of coefficients make their values at about the same speed. For that, a new part takes a partial correlation under 1e-150 as 0, which moves a value by at most 1e-100 times the part's deviation times the largest draw. A seed's values are too large for that to show.
+Stable parts with the same count of coefficients make their values at about the same speed. For that, a new part takes a partial correlation under 1e-150 as 0, which moves a value by at most 1e-100 times the part's deviation times the largest draw. A seed's values are too large for that to show. An earlier version's save keeps even its faintest partial correlations, and is about as quick.
 
 Your own draws can still slow a part down as much as thirty times if they're smaller than about 1e-150, or are 0 for so long that the noise dies away. Some processors are that slow with numbers under 1e-308.
 
@@ -113,13 +113,13 @@ Burg's method takes out the mean. For order p, it pairs the forward errors of or
 
 A fit stops at the first order whose errors are so small that rounding could sway its score, and leaves that order out unless it's exact. **Such an order is exact if its partial correlation is within 1e-13 of 1 or -1, and is then taken to be just that far inside.** So an exact order multiplies the unexplained share by 2e-13, its score is finite, and its shock is under 4.5e-7 of the recording's deviation.
 
-A fit's part is always stable, so remove a trend first if you don't want it imitated as slow wandering. A million values take about 0.2 s to fit, and ten million take about 4 s. Any `last_lag` at most about doubles that. A recording with next to no noise is fitted with 32 digits, which can take ten to twenty times as long.
+A fit's part is always usable, even when `autoregression` would refuse its coefficients. It's also always stable, so remove a trend first if you don't want it imitated as slow wandering. A million values take about 0.2 s to fit, and ten million take about 4 s. Any `last_lag` at most about doubles that. A recording with next to no noise is fitted with 32 digits, which can take ten to twenty times as long.
 
 ## Allan deviation
 | Call | What it does |
 |-|-|
 | `allan_deviation(recording, span)` | At each starting point, subtracts the mean of `span` values from that of the next `span`, and returns the root of half the mean square of those differences. A span under 1, or over half the recording, fails with `:bad_span`. |
-| `predicted_allan_deviation(parts, span)` | Returns the root of the expected Allan variance of the parts' noise, at any span from 1 up, with no random numbers. It covers every stable part, and the drift whose coefficients are `[1.0]`, for which a past makes no difference. Any other unstable drift fails with `:unpredictable_drift`. |
+| `predicted_allan_deviation(parts, span)` | Returns the root of the expected Allan variance of the parts' noise, at any span from 1 up, with no random numbers. It covers every stable part, and the drift whose coefficients are `[1.0]`, for which a past makes no difference. Any other unstable drift fails with `:unpredictable_drift`, even `[1.0, 0.0]` or one whose shock is 0. |
 
 An answer that's too large for an F64 fails with `:overflow`, here and in `pink_with_floor` and `fit_sensor`.
 
