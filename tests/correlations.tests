@@ -132,6 +132,18 @@ test "the recorded correlations are the recording's, however far out they're com
   }
 }
 
+test "an alternation's recorded correlations are the same on both sides of a last lag of 500" {
+  (last_lag, last) = each((500, 24.0 / 524.0), (501, -23.0 / 524.0))
+  recording = List.filled_by(524, t => [1.0, -1.0][t % 2])
+  recorded = fit(recording, last_lag: last_lag).correlations.recorded
+
+  expect recorded.size == last_lag + 1 and recorded[0] == 1.0
+  expect recorded[last_lag].is_near(last, 1e-12)
+  for lag, correlation in recorded {
+    expect correlation.is_near(recording[lag] * F64(524 - lag) / 524.0, 1e-12)
+  }
+}
+
 test "the fitted correlations are the noise's, until they're too small to hold" {
   var source = Stream([autoregression(1.0, [each(0.1, 0.6, -0.8, 0.99)])], seed: 1)
   fitted = fit(source.next(5000), max_order: 1, last_lag: 4999)

@@ -1,6 +1,6 @@
 import math { tau }
-import noise { Score, Stream, autoregression, fit, white }
-import ./helpers { Kinds, draw_weights, hourly_readings, normal_draws, parts_of }
+import noise { Score, Shaper, Stream, autoregression, drift, fit, white }
+import ./helpers { Kinds, bits, draw_weights, hourly_readings, normal_draws, parts_of }
 import ./plain_fit { plain_coefficients }
 import ./precise_fit { precise_shocks }
 
@@ -108,6 +108,21 @@ test "its part is the autoregression that it describes" (kinds: Kinds, seed: Int
   var described = Stream([autoregression(fitted.shock, fitted.coefficients)], seed)
   expected = described.next(50)
   for t, value in from_part.next(50) { expect value.is_near(expected[t], 1e-8 * fitted.shock) }
+}
+
+test "a fit's shock and coefficients may not rebuild its noise, but a saved shaper keeps it" {
+  fitted = fit(List.filled_by(52 * 7, day => [5.0, 6.0, 6.0, 7.0, 9.0, 2.0, 1.0][day % 7]))
+  expect autoregression(fitted.shock, fitted.coefficients) fails :unstable
+
+  var rebuilt = Stream([drift(fitted.shock, fitted.coefficients)], seed: 1)
+  expect rebuilt.next(30).all(value => value.abs() < 2e-7)
+  var from_part = Stream([fitted.part], seed: 1)
+  expect from_part.next(30).map(value => value.abs().round_to(2)).max() == 2.44
+
+  var unsaved = Shaper([fitted.part], fitted.mean), resumed = Shaper.resume(unsaved.save())
+  draws = normal_draws(100, seed: 1)
+  values = unsaved.shape(draws)
+  expect values.size == 100 - fitted.order() and bits(resumed.shape(draws)) == bits(values)
 }
 
 test "the orders that it tries" {

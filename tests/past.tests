@@ -69,6 +69,13 @@ test "the mean and the other parts are added on top, with or without saving" {
   expect values == [112.5, 113.0]
 }
 
+test "each use of a part starts from its own copy of the past" {
+  walk = drift(1.0, past: [100.0])
+  var twice = Shaper([walk, walk])
+  expect twice.shape([1.0, 10.0, 2.0, 20.0]) == [211.0, 233.0]
+  expect shaped(walk, [1.0]) == [101.0]
+}
+
 test "a stream can be saved while it still leans on its past" (kinds: Kinds, seed: Int) {
   daily = drift(0.1, seasonal(24, 1.0), past: normal_draws(100, seed: 1))
   var whole = Stream(parts_of(kinds) + [daily], seed), resumed = copy whole

@@ -77,6 +77,12 @@ test "over whole seasons, a season is the mean of that many autoregressions of o
   expect is_within(1e-9, predicted, first_order_deviation(0.999, seasons) / (168.0).sqrt())
 }
 
+test "a season of 24 is right on both sides of half its length, where the method changes" {
+  (span, expected) = each((12, "0.662266178533"), (13, "0.590593766115"), (24, "0.148087219440"))
+  part = autoregression(1.0, seasonal(24, 0.9))
+  expect predicted_allan_deviation([part], span).to_fixed(12) == expected
+}
+
 test "far beyond its memory, any autoregression is like white noise" {
   part = autoregression(0.3, adding_up_to(0.99, each(2, 7, 30), seed: 1))
   expect is_within(1e-12, predicted_allan_deviation([part], 1_000_000_000_000_000_000), 30e-9)

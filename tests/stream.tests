@@ -6,6 +6,17 @@ test "a stream is a shaper that's given the seed's normal numbers" (kinds: Kinds
   expect bits(stream.next(50)) == bits(shaper.shape(normal_draws(shaper.draws_needed(50), seed)))
 }
 
+test "only a seed's low 64 bits count, and all of those do" {
+  expect white_bits(seed: 5) == white_bits(seed: (1 << 64) + 5)
+  expect white_bits(seed: -1) == white_bits(seed: (1 << 64) - 1)
+  expect white_bits(seed: 5) != white_bits(seed: (1 << 32) + 5)
+}
+
+fn white_bits(seed: i128) -> List<u64> {
+  var stream = Stream([white(1.0)], seed)
+  bits(stream.next(100))
+}
+
 test "a stream's chunks make no difference" (kinds: Kinds, seed: Int, counts: List<u8>) {
   var whole = Stream(parts_of(kinds), seed), chunked = copy whole, values = List<F64>()
   for count in counts {
