@@ -6,11 +6,7 @@
 // Throughout, `fade` moves a memory on by one step with a draw of 0. It all has 32 digits, since a
 // smooth or ringing filter's Allan variance is a tiny difference between its covariances.
 
-import ./wide { Wide }
-
-const zero = Wide { high: 0.0 }
-const one = Wide { high: 1.0 }
-const two = Wide { high: 2.0 }
+import ../numbers/wide { Wide, add_multiple, dot, one, two, zero }
 
 pub fn expected_variance(weights: [Wide], span: Int, fade: fn(edit [Wide])) -> F64 {
   require span >= 1
@@ -111,18 +107,4 @@ pub fn has_faded(cell: Wide) -> Bool { cell.high.abs() < 1e-60 }
 // Left alone, it would fade on into the subnormal numbers, which are slow to multiply.
 pub fn zero_if_faded(cell: Wide) -> Wide {
   if has_faded(cell) { zero } else { cell }
-}
-
-pub fn add_multiple(edit totals: [Wide], factor: Wide, terms: [Wide]) {
-  require totals.size == terms.size
-
-  for i in 0..totals.size { totals[i] = totals[i].plus(factor.times(terms[i])) }
-}
-
-pub fn dot(a: [Wide], b: [Wide]) -> Wide {
-  require a.size == b.size
-
-  var total = zero
-  for i in 0..a.size { total = total.plus(a[i].times(b[i])) }
-  total
 }

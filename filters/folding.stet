@@ -5,11 +5,8 @@
 // the weight of any lag can be folded back onto the lags below its order. For a very smooth signal,
 // those weights are huge and cancel, so this keeps track of how far rounding may have moved them.
 
-import ./allan { add_multiple, dot, has_faded, zero_if_faded }
-import ./wide { Wide }
-
-const zero = Wide { high: 0.0 }
-const one = Wide { high: 1.0 }
+import ./allan { has_faded, zero_if_faded }
+import ../numbers/wide { Wide, add_multiple, dot, one, zero }
 
 // The share of a number that rounding may cost it, with a margin of a hundred.
 const rounding = 1e-30

@@ -5,7 +5,7 @@ import bytes { Bytes }
 import ./allan { zero_if_faded }
 import ./folding
 import ./rotation { Rotation, WideRotation }
-import ./wide { Wide }
+import ../numbers/wide { Wide, one, zero }
 
 // `memory[0]` is the latest value. Each later cell is the part of an earlier value that the values
 // since then don't account for, scaled to a variance of 1.
@@ -51,7 +51,7 @@ pub fn Lattice.allan_variance(self, span: Int) -> F64 {
   if @rotations.is_empty() { return 1.0 / F64(span) }
 
   rotations = @rotations.map(rotation => rotation.widened())
-  weights = List.filled_by(rotations.size, i => Wide { high: if i == 0 { 1.0 } else { 0.0 } })
+  weights = List.filled_by(rotations.size, i => if i == 0 { one } else { zero })
 
   // Folding starts with a step for each cell, which is all that a shorter span needs.
   if span > rotations.size / 2 {
@@ -70,7 +70,7 @@ pub fn Lattice.allan_variance(self, span: Int) -> F64 {
 
 // Takes a step with a draw of 0.
 fn fade(rotations: [WideRotation], edit memory: [Wide]) {
-  var value = Wide { high: 0.0 }
+  var value = zero
   for i in reverse 0..memory.size {
     (forward, backward) = rotations[i].apply(value, memory[i])
     if i + 1 < memory.size { memory[i + 1] = zero_if_faded(backward) }

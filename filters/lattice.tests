@@ -38,7 +38,7 @@ test "folding makes no difference to an Allan variance" (factors: Factors, shift
   span = (1 << (shift % 63)) + Int(extra)
 
   rotations = lattice.rotations.map(rotation => rotation.widened())
-  weights = List.filled_by(rotations.size, i => Wide { high: if i == 0 { 1.0 } else { 0.0 } })
+  weights = List.filled_by(rotations.size, i => if i == 0 { one } else { zero })
   unfolded = allan.expected_variance(weights, span, (edit memory) => fade(rotations, edit memory))
   expect lattice.allan_variance(span).is_near(unfolded, 2e-14 * unfolded)
 }

@@ -8,7 +8,7 @@ import bytes { Bytes }
 import math
 import ./allan
 import ./rotation { Rotation }
-import ./wide { Wide }
+import ../numbers/wide { Wide, zero }
 
 // The slowest pole of 40 octaves is 5e-13 from 1, and an F64 can't place one much nearer
 // accurately.
@@ -91,7 +91,7 @@ pub fn PinkChain.allan_variance(self, span: Int) -> F64 {
     @stages.map(stage => Wide { high: stage.weight }),
     span,
     (edit memory) => {
-      var input = Wide { high: 0.0 }
+      var input = zero
       for i in 0..memory.size {
         (kept, passed_on) = rotations[i].apply(input, memory[i])
         memory[i] = kept

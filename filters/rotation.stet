@@ -4,7 +4,7 @@
 // of rotations, the long-run state is just one fresh random number in each memory cell. And since a
 // rotation adds no energy, rounding a filter's angles can't make it blow up.
 
-import ./wide { Wide }
+import ../numbers/wide { Wide, one }
 
 pub data Rotation { sine: F64, cosine: F64 }
 
@@ -39,8 +39,8 @@ pub type WideRotation { pub readonly sine: Wide, cosine: Wide }
 // can be more than all that a smooth filter's value changes by in a step.
 pub fn Rotation.widened(self) -> WideRotation {
   (sine, cosine) = (Wide { high: @sine }, Wide { high: @cosine })
-  excess = sine.times(sine).plus(cosine.times(cosine)).minus(Wide { high: 1.0 })
-  correction = Wide { high: 1.0 }.minus(excess.times(Wide { high: 0.5 }))
+  excess = sine.times(sine).plus(cosine.times(cosine)).minus(one)
+  correction = one.minus(excess.times(Wide { high: 0.5 }))
   WideRotation { sine: sine.times(correction), cosine: cosine.times(correction) }
 }
 

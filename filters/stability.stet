@@ -2,14 +2,12 @@
 
 import math
 import ./rotation { Rotation }
-import ./wide { Wide }
+import ../numbers/wide { Wide, one }
 
 // A disturbance has to fade by more than this share at each step. With no margin, rounding would
 // let in the likes of [-0.7, 0.3], which is meant never to fade, and it would start at a huge
 // value.
 const least_decay = 1e-9
-
-const one = Wide { high: 1.0 }
 
 // Returns the rotations of the autoregression's lattice, or none if it isn't stable. Their sines
 // are its partial correlations, from lag 1 up.

@@ -3,7 +3,7 @@
 
 import math
 import ../filters/rotation { Rotation }
-import ../filters/wide { Wide }
+import ../numbers/wide { Wide }
 import ./centered { wide_offsets }
 import ./energy { Energy, WideEnergy }
 

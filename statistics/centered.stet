@@ -1,7 +1,7 @@
 // A recording's mean, standard deviation and correlations.
 
 import math
-import ../filters/wide { Wide }
+import ../numbers/wide { Wide, zero }
 import ./fourier
 
 // Up to here, a pass over the values for each lag is quicker than a transform. It's above any fit's
@@ -45,7 +45,7 @@ pub fn wide_offsets(recording: [F64]) -> List<Wide> {
 
   (_, exponent) = largest_size(recording).frexp()
   var offsets = recording.map(value => Wide { high: value.ldexp(-exponent) })
-  var sum = Wide { high: 0.0 }
+  var sum = zero
   for offset in offsets { sum = sum.plus(offset) }
   mean = sum.over(Wide { high: F64(offsets.size) })
   for edit offset in offsets { offset = offset.minus(mean) }

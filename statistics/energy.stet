@@ -2,7 +2,7 @@
 
 import math
 import ../filters/rotation { Rotation }
-import ../filters/wide { Wide }
+import ../numbers/wide { Wide, zero }
 
 // The squares of the pairs' sums, and of their differences, each added up. They're kept apart so
 // that the cosine keeps its digits when the sine is near 1 or -1.
@@ -32,7 +32,7 @@ pub type WideEnergy { together: Wide, apart: Wide }
 pub fn WideEnergy.of(later: [Wide], earlier: [Wide]) -> WideEnergy {
   require later.size == earlier.size
 
-  var together = Wide { high: 0.0 }, apart = Wide { high: 0.0 }
+  var together = zero, apart = zero
   for t in 0..later.size {
     (sum, difference) = (later[t].plus(earlier[t]), later[t].minus(earlier[t]))
     together = together.plus(sum.times(sum))

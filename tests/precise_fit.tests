@@ -1,7 +1,7 @@
 // A slow fit with 32 digits, since the textbook formula for a shock loses too many of an F64's. It
 // shares no code with the package's fit.
 
-import ../filters/wide { Wide }
+import ../numbers/wide { Wide }
 
 // Returns the shock of each order from 0 up, by Burg's method.
 pub fn precise_shocks(values: [F64], max_order: Size) -> List<F64> {

@@ -1,5 +1,4 @@
 test "it keeps the digits that an F64 would lose" {
-  one = Wide { high: 1.0 }
   tiny = Wide { high: F64.epsilon() }
   expect one.plus(Wide { high: 1e-25 }).minus(one).high == 1e-25
   expect one.minus(one.plus(tiny).times(one.minus(tiny))).high == tiny.high * tiny.high

@@ -5,6 +5,10 @@
 // `high` is the nearest F64, and `low` is what that leaves out.
 pub data Wide { high: F64, low: F64 = 0.0 }
 
+pub const zero = Wide { high: 0.0 }
+pub const one = Wide { high: 1.0 }
+pub const two = Wide { high: 2.0 }
+
 pub fn Wide.plus(self, other: Wide) -> Wide {
   highs = exact_sum(@high, other.high)
   lows = exact_sum(@low, other.low)
@@ -24,6 +28,20 @@ pub fn Wide.over(self, other: Wide) -> Wide {
   quotient = @high / other.high
   remainder = @minus(other.times(Wide { high: quotient }))
   exact_sum(quotient, remainder.high / other.high)
+}
+
+pub fn add_multiple(edit totals: [Wide], factor: Wide, terms: [Wide]) {
+  require totals.size == terms.size
+
+  for i in 0..totals.size { totals[i] = totals[i].plus(factor.times(terms[i])) }
+}
+
+pub fn dot(a: [Wide], b: [Wide]) -> Wide {
+  require a.size == b.size
+
+  var total = zero
+  for i in 0..a.size { total = total.plus(a[i].times(b[i])) }
+  total
 }
 
 // Knuth's two-sum.
