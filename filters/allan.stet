@@ -6,6 +6,7 @@
 // Throughout, `fade` moves a memory on by one step with a draw of 0. It all has 32 digits, since a
 // smooth or ringing filter's Allan variance is a tiny difference between its covariances.
 
+import ../numbers/negligible { is_negligible }
 import ../numbers/wide { Wide, add_multiple, dot, one, two, zero }
 
 pub fn expected_variance(weights: [Wide], span: Int, fade: fn(edit [Wide])) -> F64 {
@@ -22,7 +23,7 @@ fn by_steps(weights: [Wide], span: Int, fade: fn(edit [Wide])) -> Wide {
   var memory = copy weights, total = dot(weights, weights).times(Wide { high: F64(span) })
   for lag in 1..2 * span {
     fade(edit memory)
-    if memory.all(has_faded) { break }
+    if memory.all(is_negligible) { break }
 
     pairs_within_sums = 2 * max(span - lag, 0)
     pairs_across_sums = min(lag, 2 * span - lag)
@@ -41,7 +42,7 @@ fn by_doubling(weights: [Wide], span: Int, fade: fn(edit [Wide])) -> Wide? {
 
   var sum = Sum.empty(cells)
   for digit in reverse 0..span.bit_width() {
-    unfaded = sum.echoes.sum(echo => echo.count(cell => not has_faded(cell)))
+    unfaded = sum.echoes.sum(echo => echo.count(cell => not is_negligible(cell)))
     if steps_are_quicker(span, digit + 1, cells, unfaded) { return none }
 
     sum.double()
@@ -95,16 +96,8 @@ fn Sum.add_a_value(edit self, weights: [Wide], fade: fn(edit [Wide])) {
 fn Sum.echo_of(self, memory: [Wide]) -> List<Wide> {
   var echo = List.filled(memory.size, zero)
   for i, cell in memory {
-    if not has_faded(cell) { add_multiple(edit echo, cell, @echoes[i]) }
+    if not is_negligible(cell) { add_multiple(edit echo, cell, @echoes[i]) }
   }
 
   echo
-}
-
-// What's this faint is far below the last of the 32 digits.
-pub fn has_faded(cell: Wide) -> Bool { cell.high.abs() < 1e-60 }
-
-// Left alone, it would fade on into the subnormal numbers, which are slow to multiply.
-pub fn zero_if_faded(cell: Wide) -> Wide {
-  if has_faded(cell) { zero } else { cell }
 }

@@ -5,7 +5,7 @@
 // the weight of any lag can be folded back onto the lags below its order. For a very smooth signal,
 // those weights are huge and cancel, so this keeps track of how far rounding may have moved them.
 
-import ./allan { has_faded, zero_if_faded }
+import ../numbers/negligible { is_negligible, zero_if_negligible }
 import ../numbers/wide { Wide, add_multiple, dot, one, zero }
 
 // The share of a number that rounding may cost it, with a margin of a hundred.
@@ -52,7 +52,7 @@ fn formula_of(sines: [Wide]) -> List<Wide> {
   for sine in sines {
     var longer = [sine] + formula
     add_multiple(edit longer[1..], zero.minus(sine), formula.reversed())
-    formula = longer.map(zero_if_faded)
+    formula = longer.map(zero_if_negligible)
   }
 
   formula
@@ -93,19 +93,19 @@ fn Lags.plus(self, other: Lags) -> Lags {
 fn Lags.times(self, other: Lags, formula: [Wide]) -> Lags {
   var weights = List.filled(@weights.size + other.weights.size, zero)
   for lag, weight in @weights {
-    if has_faded(weight) { continue }
+    if is_negligible(weight) { continue }
     add_multiple(edit weights[lag..lag + other.weights.size], weight, other.weights)
   }
 
   var folded = 0.0
   for lag in reverse formula.size..weights.size {
     weight = weights[lag]
-    if has_faded(weight) { continue }
+    if is_negligible(weight) { continue }
     add_multiple(edit weights[lag - formula.size..lag], weight, formula)
     folded += weight.high.abs()
   }
 
-  kept = weights.first_items(formula.size).map(zero_if_faded)
+  kept = weights.first_items(formula.size).map(zero_if_negligible)
   rounded = size_of(@weights) * size_of(other.weights) + folded * size_of(formula)
   Lags {
     gain: min(@gain * other.gain, size_of(kept)),

@@ -2,9 +2,10 @@
 // rounding, it gives the same values as the usual weighted sum of earlier ones.
 
 import bytes { Bytes }
-import ./allan { zero_if_faded }
+import ./allan
 import ./folding
 import ./rotation { Rotation, WideRotation }
+import ../numbers/negligible { least_correlation, zero_if_negligible }
 import ../numbers/wide { Wide, one, zero }
 
 // `memory[0]` is the latest value. Each later cell is the part of an earlier value that the values
@@ -15,7 +16,7 @@ pub type Lattice { rotations: List<Rotation>, memory: List<F64> }
 pub Lattice is Bytes
 
 pub fn Lattice.new(rotations: [Rotation]) -> Lattice {
-  Lattice { rotations: rotations.map(rotation => rotation.zero_if_faint()), memory: [] }
+  Lattice { rotations: rotations.map(rotation => rotation.without_negligible_sine()), memory: [] }
 }
 
 // Returns the standard deviation of the part of a value that earlier ones don't predict.
@@ -37,7 +38,7 @@ pub fn Lattice.correlations(self, last_lag: Size) -> List<F64> {
 
     // An echo can stick among the subnormal numbers, which are slow to multiply. The first look is
     // past any fit's usual last lag, so those fits keep their last bits.
-    if lag % 500 == 0 and echo.memory.all(cell => cell.abs() < F64.smallest_normal()) { break }
+    if lag % 500 == 0 and echo.memory.all(cell => cell.abs() < least_correlation) { break }
   }
 
   correlations.grow_to(last_lag + 1, 0.0)
@@ -73,11 +74,11 @@ fn fade(rotations: [WideRotation], edit memory: [Wide]) {
   var value = zero
   for i in reverse 0..memory.size {
     (forward, backward) = rotations[i].apply(value, memory[i])
-    if i + 1 < memory.size { memory[i + 1] = zero_if_faded(backward) }
+    if i + 1 < memory.size { memory[i + 1] = zero_if_negligible(backward) }
     value = forward
   }
 
-  memory[0] = zero_if_faded(value)
+  memory[0] = zero_if_negligible(value)
 }
 
 pub fn Lattice.draws_to_settle(self) -> Size { @rotations.size - @memory.size }

@@ -4,6 +4,7 @@
 // of rotations, the long-run state is just one fresh random number in each memory cell. And since a
 // rotation adds no energy, rounding a filter's angles can't make it blow up.
 
+import ../numbers/negligible { least_sine }
 import ../numbers/wide { Wide, one }
 
 pub data Rotation { sine: F64, cosine: F64 }
@@ -12,20 +13,18 @@ pub fn Rotation.apply(self, input: F64, memory: F64) -> (F64, F64) {
   (@cosine * input + @sine * memory, @cosine * memory - @sine * input)
 }
 
-// What a smaller sine adds to a value is lost in its rounding. But its products can be subnormal
-// numbers, which some processors multiply thirty times slower, and a long season has thousands.
-const least_sine = 1e-150
+fn Rotation.has_negligible_sine(self) -> Bool { @sine.abs() < least_sine and @sine != 0.0 }
 
-fn Rotation.is_faint(self) -> Bool { @sine.abs() < least_sine and @sine != 0.0 }
-
-pub fn Rotation.zero_if_faint(self) -> Rotation {
-  if @is_faint() { Rotation { ..self, sine: 0.0 } } else { self }
+pub fn Rotation.without_negligible_sine(self) -> Rotation {
+  if @has_negligible_sine() { Rotation { ..self, sine: 0.0 } } else { self }
 }
 
-// Returns just what `apply` does, but leaves out a faint sine's products where they'd be rounded
-// away. An earlier version's save can have such sines, and has to go on to the last bit.
+// Returns just what `apply` does, but leaves out a negligible sine's products where they'd be
+// rounded away. An earlier version's save can have such sines, and has to go on to the last bit.
 pub fn Rotation.apply_quickly(self, input: F64, memory: F64) -> (F64, F64) {
-  if @is_faint() and input.abs() < 1e100 * memory.abs() and memory.abs() < 1e100 * input.abs() {
+  if @has_negligible_sine()
+      and input.abs() < 1e100 * memory.abs()
+      and memory.abs() < 1e100 * input.abs() {
     return (@cosine * input, @cosine * memory)
   }
 

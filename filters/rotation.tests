@@ -4,7 +4,7 @@ type Halvings = Int where 0 <= it <= 1080
 // These go from 0, through the subnormal numbers, to infinity.
 fn sized(digits: i8, exponent: Int) -> F64 { (F64(digits) / 129.0).ldexp(exponent) }
 
-test "leaving out a faint sine's products changes no bit" (
+test "leaving out a negligible sine's products changes no bit" (
   digits: [i8; 3],
   halvings: Halvings,
   exponent: Exponent,
