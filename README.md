@@ -188,7 +188,7 @@ These assume a shock that's finite and not negative, and finite coefficients. "S
 - A stable drift refuses a past unless its shock is 0, or all of its coefficients are. What it does in those two cases is only tested.
 - An unstable drift with a past, alone in a shaper, follows its formula from the first value, with the mean added on top.
 
-For a drift with no past, a stable autoregression or a mix of parts, the formula is only tested from end to end. What's proved is one step inside: an unstable drift's step follows the formula, and a stable one's step uses and updates all of its memory.
+For a drift with no past, a stable autoregression or a mix of parts, the formula is only tested from end to end. What's proved is one step inside: an unstable drift's step follows the formula, and a stable one's step uses and updates all of its memory. That last proof rests on a shortcut that keeps earlier saves quick, and the shortcut is only tested to agree with the plain formula.
 
 ### Fitting an autoregression
 - `fit` refuses a recording that's too short, constant or not finite, and no other.

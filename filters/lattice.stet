@@ -92,6 +92,7 @@ pub fn Lattice.feed(edit self, draw: F64) -> F64? {
 
 fn Lattice.step(edit self, draw: F64) -> F64 {
   // The draw passes through every rotation, and what each one passes back goes in the next cell.
+  // These rest on the shortcut for earlier saves, which is only tested to agree with `apply`.
   claim identical(result, (old self).forward_from(0, draw))
   claim @memory.size == old @memory.size
   claim if not @memory.is_empty() { identical(@memory[0], result) }
@@ -99,7 +100,7 @@ fn Lattice.step(edit self, draw: F64) -> F64 {
 
   var value = draw
   for i in reverse 0..@memory.size {
-    (forward, backward) = @rotations[i].apply_quickly(value, @memory[i])
+    (forward, backward) = @rotations[i].apply_for_earlier_saves(value, @memory[i])
     if i + 1 < @memory.size { @memory[i + 1] = backward }
     value = forward
   }
@@ -112,11 +113,11 @@ spec fn Lattice.forward_from(self, stage: Int, draw: F64) -> F64 {
   decreases @memory.size - stage
 
   if not (0 <= stage < @memory.size) { return draw }
-  @rotations[stage].apply_quickly(@forward_from(stage + 1, draw), @memory[stage]).0
+  @rotations[stage].apply_for_earlier_saves(@forward_from(stage + 1, draw), @memory[stage]).0
 }
 
 spec fn Lattice.backward_from(self, stage: Int, draw: F64) -> F64 {
   require 0 <= stage < @memory.size
 
-  @rotations[stage].apply_quickly(@forward_from(stage + 1, draw), @memory[stage]).1
+  @rotations[stage].apply_for_earlier_saves(@forward_from(stage + 1, draw), @memory[stage]).1
 }

@@ -19,12 +19,18 @@ pub fn Rotation.without_negligible_sine(self) -> Rotation {
   if @has_negligible_sine() { Rotation { ..self, sine: 0.0 } } else { self }
 }
 
-// Returns just what `apply` does, but leaves out a negligible sine's products where they'd be
-// rounded away. An earlier version's save can have such sines, and has to go on to the last bit.
-pub fn Rotation.apply_quickly(self, input: F64, memory: F64) -> (F64, F64) {
+// While an input and a memory are within this factor of each other, a negligible sine's product
+// with either is under 1e-50 of the other. Such a sine's cosine is 1, and an F64 has 16 digits, so
+// that product is rounded away with a wide margin.
+const largest_ratio = 1e100
+
+// Returns just what `apply` does. A new lattice has no negligible sines, but an earlier version's
+// save can, and it has to go on to the last bit. So it keeps them, and this leaves out their slow
+// products only where they'd be rounded away.
+pub fn Rotation.apply_for_earlier_saves(self, input: F64, memory: F64) -> (F64, F64) {
   if @has_negligible_sine()
-      and input.abs() < 1e100 * memory.abs()
-      and memory.abs() < 1e100 * input.abs() {
+      and input.abs() < largest_ratio * memory.abs()
+      and memory.abs() < largest_ratio * input.abs() {
     return (@cosine * input, @cosine * memory)
   }
 

@@ -14,7 +14,8 @@ test "leaving out a negligible sine's products changes no bit" (
   input = sized(digits[1], exponent)
   for memory_exponent in -1080..=1030 by 10 {
     memory = sized(digits[2], memory_exponent)
-    (quick, plain) = (rotation.apply_quickly(input, memory), rotation.apply(input, memory))
+    (quick, plain) =
+      (rotation.apply_for_earlier_saves(input, memory), rotation.apply(input, memory))
     expect quick.0.bits() == plain.0.bits() and quick.1.bits() == plain.1.bits()
   }
 }
