@@ -6,6 +6,7 @@ import ./allan
 import ./folding
 import ./rotation { Rotation, WideRotation }
 import ../numbers/negligible { least_correlation, zero_if_negligible }
+import ../numbers/short_lags { last_short_lag }
 import ../numbers/wide { Wide, one, zero }
 
 // `memory[0]` is the latest value. Each later cell is the part of an earlier value that the values
@@ -36,9 +37,11 @@ pub fn Lattice.correlations(self, last_lag: Size) -> List<F64> {
   for lag in 1..=last_lag {
     correlations.push(echo.step(0.0))
 
-    // An echo can stick among the subnormal numbers, which are slow to multiply. The first look is
-    // past any fit's usual last lag, so those fits keep their last bits.
-    if lag % 500 == 0 and echo.memory.all(cell => cell.abs() < least_correlation) { break }
+    // An echo can stick among the subnormal numbers, and never reach 0. Looking for that takes a
+    // pass over the memory, so it's done after the short lags, and as seldom from then on.
+    if lag % last_short_lag == 0 and echo.memory.all(cell => cell.abs() < least_correlation) {
+      break
+    }
   }
 
   correlations.grow_to(last_lag + 1, 0.0)

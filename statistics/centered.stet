@@ -1,12 +1,9 @@
 // A recording's mean, standard deviation and correlations.
 
 import math
+import ../numbers/short_lags { last_short_lag }
 import ../numbers/wide { Wide, zero }
 import ./fourier
-
-// Up to here, a pass over the values for each lag is quicker than a transform. It's above any fit's
-// usual last lag, so those fits keep their last bits.
-const last_short_lag = 500
 
 // `offsets` are the distances from the mean, in a unit of their own, and `energy` is the sum of
 // their squares.
