@@ -44,7 +44,8 @@ fn Part.is_predictable(self) -> Bool {
   }
 }
 
-// Returns the part's expected Allan variance if its scale were 1.
+// Returns the part's expected Allan variance if its scale were 1. For a stable part with a memory,
+// prediction/methods.stet chooses how.
 fn Part.unit_allan_variance(self, span: Int) -> F64 {
   require span >= 1, @is_predictable()
 

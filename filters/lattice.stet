@@ -2,12 +2,11 @@
 // rounding, it gives the same values as the usual weighted sum of earlier ones.
 
 import bytes { Bytes }
-import ./allan
-import ./folding
 import ./rotation { Rotation, WideRotation }
 import ../numbers/negligible { least_correlation, zero_if_negligible }
 import ../numbers/short_lags { last_short_lag }
-import ../numbers/wide { Wide, one, zero }
+import ../numbers/wide { Wide, zero }
+import ../prediction/methods { lattice_variance }
 
 // `memory[0]` is the latest value. Each later cell is the part of an earlier value that the values
 // since then don't account for, scaled to a variance of 1.
@@ -55,21 +54,8 @@ pub fn Lattice.allan_variance(self, span: Int) -> F64 {
   if @rotations.is_empty() { return 1.0 / F64(span) }
 
   rotations = @rotations.map(rotation => rotation.widened())
-  weights = List.filled_by(rotations.size, i => if i == 0 { one } else { zero })
-
-  // Folding starts with a step for each cell, which is all that a shorter span needs.
-  if span > rotations.size / 2 {
-    var echo = copy weights, covariances = List<Wide>()
-    for _ in rotations {
-      covariances.push(echo[0])
-      fade(rotations, edit echo)
-    }
-
-    sines = rotations.map(rotation => rotation.sine)
-    if folding.expected_variance(sines, covariances, span) is some(variance) { return variance }
-  }
-
-  allan.expected_variance(weights, span, (edit memory) => fade(rotations, edit memory))
+  sines = rotations.map(rotation => rotation.sine)
+  lattice_variance(sines, span, (edit memory) => fade(rotations, edit memory))
 }
 
 // Takes a step with a draw of 0.

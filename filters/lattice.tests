@@ -1,4 +1,6 @@
 import ./stability
+import ../numbers/wide { one }
+import ../prediction/methods { unfolded_variance }
 
 // A root is 1 - 2^-nearness from 0. A season's roots are spread around the circle.
 type Nearness = Int where 1 <= it <= 26
@@ -39,6 +41,6 @@ test "folding makes no difference to an Allan variance" (factors: Factors, shift
 
   rotations = lattice.rotations.map(rotation => rotation.widened())
   weights = List.filled_by(rotations.size, i => if i == 0 { one } else { zero })
-  unfolded = allan.expected_variance(weights, span, (edit memory) => fade(rotations, edit memory))
+  unfolded = unfolded_variance(weights, span, (edit memory) => fade(rotations, edit memory))
   expect lattice.allan_variance(span).is_near(unfolded, 2e-14 * unfolded)
 }

@@ -6,9 +6,9 @@
 
 import bytes { Bytes }
 import math
-import ./allan
 import ./rotation { Rotation }
 import ../numbers/wide { Wide, zero }
+import ../prediction/methods { unfolded_variance }
 
 // The slowest pole of 40 octaves is 5e-13 from 1, and an F64 can't place one much nearer
 // accurately.
@@ -87,18 +87,14 @@ pub fn PinkChain.allan_variance(self, span: Int) -> F64 {
   require span >= 1
 
   rotations = @stages.map(stage => stage.rotation.widened())
-  allan.expected_variance(
-    @stages.map(stage => Wide { high: stage.weight }),
-    span,
-    (edit memory) => {
-      var input = zero
-      for i in 0..memory.size {
-        (kept, passed_on) = rotations[i].apply(input, memory[i])
-        memory[i] = kept
-        input = passed_on
-      }
-    },
-  )
+  unfolded_variance(@stages.map(stage => Wide { high: stage.weight }), span, (edit memory) => {
+    var input = zero
+    for i in 0..memory.size {
+      (kept, passed_on) = rotations[i].apply(input, memory[i])
+      memory[i] = kept
+      input = passed_on
+    }
+  })
 }
 
 pub fn PinkChain.draws_to_settle(self) -> Size { @stages.size - @memory.size }

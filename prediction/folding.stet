@@ -1,7 +1,7 @@
-// A settled autoregression's expected Allan variance, in a time that grows with the square of its
-// order, where `allan` can take the cube.
+// The method of a prediction that's only for a lattice. methods.stet explains the terms, and says
+// when this runs.
 //
-// That variance is a weighted sum of covariances. They follow the autoregression's own formula, so
+// A half square is a weighted sum of covariances. They follow the autoregression's own formula, so
 // the weight of any lag can be folded back onto the lags below its order. For a very smooth signal,
 // those weights are huge and cancel, so this keeps track of how far rounding may have moved them.
 
@@ -11,10 +11,15 @@ import ../numbers/wide { Wide, add_multiple, dot, one, zero }
 // The share of a number that rounding may cost it, with a margin of a hundred.
 const rounding = 1e-30
 
-// `sines` are a lattice's, and `covariances` are from lag 0 up, where the variance is 1. Returns
-// none unless the answer has 14 good digits.
-pub fn expected_variance(sines: [Wide], covariances: [Wide], span: Int) -> F64? {
-  require span >= 1, not sines.is_empty(), covariances.size == sines.size
+// Returns the half square, or none unless it has 14 good digits. `sines` are the lattice's.
+pub fn by_folding(sines: [Wide], weights: [Wide], span: Int, fade: fn(edit [Wide])) -> Wide? {
+  require span >= 1, not sines.is_empty()
+
+  var echo = copy weights, covariances = List<Wide>()
+  for _ in sines {
+    covariances.push(echo[0])
+    fade(edit echo)
+  }
 
   formula = formula_of(sines)
   lag_zero = Lags.exactly([one])
@@ -39,9 +44,9 @@ pub fn expected_variance(sines: [Wide], covariances: [Wide], span: Int) -> F64? 
   }
 
   difference = variance.plus(with_next.scaled(-1.0))
-  half_square = dot(difference.weights, covariances[..difference.weights.size]).high
-  if not (difference.error < 1e-14 * half_square) { return none }  // This catches a NaN too.
-  half_square / F64(span).powi(2)
+  half_square = dot(difference.weights, covariances[..difference.weights.size])
+  if not (difference.error < 1e-14 * half_square.high) { return none }  // This catches a NaN too.
+  half_square
 }
 
 // Returns a lattice's coefficients, with the one for the oldest value first.
