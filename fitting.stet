@@ -7,21 +7,6 @@ import ./filters/rotation { Rotation }
 import ./statistics/centered { Centered }
 import ./statistics/burg
 
-// How a fit weighs a longer order against a closer one. For n values, an order's score is
-//
-//     n * ln(the share of the variance that it leaves unexplained) + penalty * order
-//
-// where the penalty is ln(n) for :bic, and 2 for :aic. So order 0 scores 0, and lower is better.
-// A sensor fit has the same penalty for each of its parts.
-pub type Score = bic | aic
-
-fn Score.penalty(self, count: Size) -> F64 {
-  match self {
-    :bic => F64(count).ln()
-    :aic => 2.0
-  }
-}
-
 pub type Fit {
   // This starts settled, with the recording's variance over all seeds, though one stream of a hum
   // can be far from it. Its mean is 0, so give `mean` to the stream.
@@ -53,6 +38,10 @@ pub fn Fit.order(self) -> Size { @coefficients.size }
 // the shortest of those that tie. For n values, `max_order` is 10 * log10(n) by default, or n / 3
 // if that's less, since the method overfits a very short recording. No order above n / 2 is tried,
 // whatever the maximum, since it would have too few values left to be judged on.
+//
+// An order's score is the following, with the penalty of `score`. So order 0 scores 0.
+//
+//     n * ln(the share of the variance that it leaves unexplained) + penalty * order
 //
 // The correlations are compared up to `last_lag`, which has to be less than n. By default that's
 // twice the larger of `max_order` and 10 * log10(n), or n - 1 if that's less.
@@ -124,25 +113,6 @@ fn scores_of(rotations: [Rotation], count: Size, score: Score) -> List<F64> {
   }
 
   scores
-}
-
-fn first_lowest(scores: [F64]) -> Size {
-  require not scores.is_empty()
-  claim is_best(result, scores)
-
-  var best = 0
-  for at, score in scores {
-    if score < scores[best] { best = at }
-  }
-
-  best
-}
-
-// No order has a lower score than this one, and no shorter order has an equal score.
-spec fn is_best(order: Int, scores: [F64]) -> Bool {
-  0 <= order < scores.size
-    and (every other in 0..scores.size { not (scores[other] < scores[order]) })
-    and every shorter in 0..order { scores[shorter] != scores[order] }
 }
 
 fn compare(recorded: [F64], fitted: [F64]) -> Correlations {

@@ -3,7 +3,7 @@
 
 pub module
 
-part parts, shaper, stream, chunking, counting, saving, fitting, allan, sensor
+part parts, shaper, stream, chunking, counting, saving, scoring, fitting, allan, sensor
 
 // Why a part, a stream or a call was refused.
 pub type Problem =
