@@ -2,8 +2,8 @@
 
 part of noise
 
+import ./numbers/magnitude { largest_magnitude }
 import ./statistics/blend { Point, best_blend }
-import ./statistics/centered { largest_size }
 
 pub type SensorFit {
   // These are in the order white, pink, walk. Their mean is 0, so give `mean` to the stream.
@@ -203,7 +203,7 @@ type AllanCurve {
 type Trial { mix: List<Ingredient>, sizes: List<F64>, score: F64 }
 
 fn AllanCurve.new(spans: [Int], deviations: [F64], centered: Centered) -> AllanCurve {
-  unit = (1.0).ldexp(largest_size(deviations).frexp().1)
+  unit = (1.0).ldexp(largest_magnitude(deviations).frexp().1)
   AllanCurve {
     count: centered.size(),
     spans,
@@ -244,7 +244,7 @@ fn AllanCurve.try_mix(self, mix: [Ingredient], octaves: Octaves, score: Score) -
 
 fn AllanCurve.largest_gap(self, parts: [Part]) -> F64 fails Problem {
   fitted = predictions(parts, @spans)
-  largest_size(List.filled_by(fitted.size, at => (@deviations[at] - fitted[at]) / fitted[at]))
+  largest_magnitude(List.filled_by(fitted.size, at => (@deviations[at] - fitted[at]) / fitted[at]))
 }
 
 fn predictions(parts: [Part], spans: [Int]) -> List<F64> fails Problem {

@@ -5,6 +5,7 @@
 // the weight of any lag can be folded back onto the lags below its order. For a very smooth signal,
 // those weights are huge and cancel, so this keeps track of how far rounding may have moved them.
 
+import ../numbers/magnitude { total_magnitude }
 import ../numbers/negligible { is_negligible, zero_if_negligible }
 import ../numbers/wide { Wide, add_multiple, dot, one, zero }
 
@@ -72,7 +73,9 @@ type Lags {
   error: F64,
 }
 
-fn Lags.exactly(weights: [Wide]) -> Lags { Lags { weights, gain: size_of(weights), error: 0.0 } }
+fn Lags.exactly(weights: [Wide]) -> Lags {
+  Lags { weights, gain: total_magnitude(weights), error: 0.0 }
+}
 
 fn Lags.scaled(self, factor: F64) -> Lags {
   Lags {
@@ -86,11 +89,11 @@ fn Lags.plus(self, other: Lags) -> Lags {
   var weights = copy @weights
   weights.grow_to(other.weights.size, zero)
   add_multiple(edit weights[..other.weights.size], one, other.weights)
-  size = size_of(weights)
+  magnitude = total_magnitude(weights)
   Lags {
     weights,
-    gain: min(@gain + other.gain, size),
-    error: @error + other.error + rounding * size,
+    gain: min(@gain + other.gain, magnitude),
+    error: @error + other.error + rounding * magnitude,
   }
 }
 
@@ -111,12 +114,11 @@ fn Lags.times(self, other: Lags, formula: [Wide]) -> Lags {
   }
 
   kept = weights.first_items(formula.size).map(zero_if_negligible)
-  rounded = size_of(@weights) * size_of(other.weights) + folded * size_of(formula)
+  rounded =
+    total_magnitude(@weights) * total_magnitude(other.weights) + folded * total_magnitude(formula)
   Lags {
-    gain: min(@gain * other.gain, size_of(kept)),
+    gain: min(@gain * other.gain, total_magnitude(kept)),
     error: @error * (other.gain + other.error) + other.error * @gain + rounding * rounded,
     weights: kept,
   }
 }
-
-fn size_of(weights: [Wide]) -> F64 { weights.sum(weight => weight.high.abs()) }

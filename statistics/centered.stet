@@ -1,6 +1,7 @@
 // A recording's mean, standard deviation and correlations.
 
 import math
+import ../numbers/magnitude { largest_magnitude }
 import ../numbers/short_lags { last_short_lag }
 import ../numbers/wide { Wide, zero }
 import ./fourier
@@ -21,7 +22,7 @@ pub fn Centered.of(recording: [F64]) -> Centered? {
   if recording.all(value => value == recording[0]) { return none }
 
   // Scaling by a power of two is exact, and keeps the squares from overflowing or vanishing.
-  largest = largest_size(recording)
+  largest = largest_magnitude(recording)
   (_, exponent) = largest.frexp()
   var offsets = recording.map(value => value.ldexp(-exponent))
 
@@ -40,19 +41,13 @@ pub fn Centered.of(recording: [F64]) -> Centered? {
 pub fn wide_offsets(recording: [F64]) -> List<Wide> {
   claim result.size == recording.size
 
-  (_, exponent) = largest_size(recording).frexp()
+  (_, exponent) = largest_magnitude(recording).frexp()
   var offsets = recording.map(value => Wide { high: value.ldexp(-exponent) })
   var sum = zero
   for offset in offsets { sum = sum.plus(offset) }
   mean = sum.over(Wide { high: F64(offsets.size) })
   for edit offset in offsets { offset = offset.minus(mean) }
   offsets
-}
-
-pub fn largest_size(values: [F64]) -> F64 {
-  var largest = 0.0
-  for value in values { largest = max(largest, value.abs()) }
-  largest
 }
 
 fn remove_mean(edit values: [F64]) -> F64 {

@@ -1,7 +1,7 @@
 // A recording's Allan deviation, worked out in a unit in which nothing overflows or vanishes.
 
 import math
-import ./centered { largest_size }
+import ../numbers/magnitude { largest_magnitude }
 
 // The largest value is put just under 2^900. That leaves room above it for a sum of any number of
 // values, and as much as possible below it for their differences.
@@ -14,7 +14,7 @@ pub type Scaled { pub readonly values: List<F64>, exponent: Int }
 pub fn Scaled.of(recording: [F64]) -> Scaled {
   claim result.values.size == recording.size
 
-  exponent = largest_size(recording).frexp().1 - top_exponent
+  exponent = largest_magnitude(recording).frexp().1 - top_exponent
   Scaled { values: recording.map(value => value.ldexp(-exponent)), exponent }
 }
 
@@ -47,7 +47,7 @@ fn differences_of_sums(values: [F64], span: Int) -> List<F64> {
 }
 
 fn root_mean_square(numbers: [F64]) -> F64 {
-  largest = largest_size(numbers)
+  largest = largest_magnitude(numbers)
   if largest == 0.0 { return 0.0 }
   squares = math.sum_of(numbers, number => (number / largest) * (number / largest))
   largest * (squares / F64(numbers.size)).sqrt()
