@@ -4,6 +4,7 @@ part of noise
 
 import math
 import ./filters/rotation { Rotation }
+import ./numbers/levinson { coefficients_latest_first }
 import ./statistics/centered { Centered }
 import ./statistics/burg
 
@@ -91,7 +92,7 @@ pub fn fit(
   Fit {
     mean: centered.mean,
     shock: centered.deviation * lattice.shock(),
-    coefficients: burg.coefficients_of(chosen),
+    coefficients: coefficients_latest_first(chosen.map(rotation => rotation.sine)),
     scores,
     correlations: compare(centered.correlations(compared), lattice.correlations(compared)),
     part: Part { scale: centered.deviation, filter: :stable(lattice) },

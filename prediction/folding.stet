@@ -5,6 +5,7 @@
 // the weight of any lag can be folded back onto the lags below its order. For a very smooth signal,
 // those weights are huge and cancel, so this keeps track of how far rounding may have moved them.
 
+import ../numbers/levinson { wide_coefficients_oldest_first }
 import ../numbers/magnitude { total_magnitude }
 import ../numbers/negligible { is_negligible, zero_if_negligible }
 import ../numbers/wide { Wide, add_multiple, dot, one, zero }
@@ -22,7 +23,7 @@ pub fn by_folding(sines: [Wide], weights: [Wide], span: Int, fade: fn(edit [Wide
     fade(edit echo)
   }
 
-  formula = formula_of(sines)
+  formula = wide_coefficients_oldest_first(sines)
   lag_zero = Lags.exactly([one])
   lag_one = Lags.exactly([zero, one])
   nothing = Lags.exactly([])
@@ -48,20 +49,6 @@ pub fn by_folding(sines: [Wide], weights: [Wide], span: Int, fade: fn(edit [Wide
   half_square = dot(difference.weights, covariances[..difference.weights.size])
   if not (difference.error < 1e-14 * half_square.high) { return none }  // This catches a NaN too.
   half_square
-}
-
-// Returns a lattice's coefficients, with the one for the oldest value first.
-fn formula_of(sines: [Wide]) -> List<Wide> {
-  claim result.size == sines.size
-
-  var formula = List<Wide>()
-  for sine in sines {
-    var longer = [sine] + formula
-    add_multiple(edit longer[1..], zero.minus(sine), formula.reversed())
-    formula = longer.map(zero_if_negligible)
-  }
-
-  formula
 }
 
 // A weight for each lag, from 0 up. Two of these multiply as polynomials do, by adding their lags.

@@ -3,6 +3,7 @@
 
 import math
 import ../filters/rotation { Rotation }
+import ../numbers/levinson { step_up }
 import ../numbers/wide { Wide }
 import ./centered { wide_offsets }
 import ./energy { Energy, WideEnergy }
@@ -115,21 +116,4 @@ fn least_share(coefficients: [F64], count: Size) -> F64 {
 fn as_exact(rotation: Rotation) -> Rotation? {
   if rotation.cosine > exact_cosine { return none }
   Rotation { sine: (1.0 - exact_gap).copysign(rotation.sine), cosine: exact_cosine }
-}
-
-// Returns a lattice's coefficients, with the one for the latest value first.
-pub fn coefficients_of(rotations: [Rotation]) -> List<F64> {
-  claim result.size == rotations.size
-
-  var coefficients = List<F64>()
-  for rotation in rotations { coefficients = step_up(coefficients, rotation.sine) }
-  coefficients
-}
-
-fn step_up(shorter: [F64], sine: F64) -> List<F64> {
-  claim result.size == shorter.size + 1
-
-  var longer = List.filled_by(shorter.size, i => shorter[i] - sine * shorter[shorter.size - 1 - i])
-  longer.push(sine)
-  longer
 }
