@@ -32,7 +32,7 @@ pub proof fn draws_can_be_split(start: Shaper, first: [F64], second: [F64]) {
   )
 }
 
-fn Stream.stepped(self) -> (Stream, F64)? {
+fn Stream.stepped(self) -> (Stream, F64) {
   var next = copy self
   value = next.step()
   (next, value)
@@ -40,15 +40,12 @@ fn Stream.stepped(self) -> (Stream, F64)? {
 
 spec fn stream_after(start: Stream, count: Int) -> Stream {
   if count <= 0 { return start }
-  before = stream_after(start, count - 1)
-  (after, _) = before.stepped() else return before
-  after
+  stream_after(start, count - 1).stepped().0
 }
 
 spec fn first_values(start: Stream, count: Int) -> [F64] {
   if count <= 0 { return [] }
-  (_, value) = stream_after(start, count - 1).stepped() else return first_values(start, count - 1)
-  first_values(start, count - 1) + [value]
+  first_values(start, count - 1) + [stream_after(start, count - 1).stepped().1]
 }
 
 pub proof fn counts_can_be_split(start: Stream, first: Size, second: Size) {

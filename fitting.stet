@@ -99,7 +99,9 @@ pub fn fit(
   }
 }
 
-fn usual_max_order(count: Size) -> Lag {
+fn usual_max_order(count: Size) -> Size {
+  claim result >= 1
+
   (10.0 * F64(count).log10()).to_int(low: 1) else panic("a recording has at least two values")
 }
 

@@ -119,9 +119,7 @@ fn starts_settled(shock: F64, coefficients: [F64], past: [F64]) -> Bool {
 }
 
 fn stable_part(shock: F64, take lattice: Lattice) -> Part fails Problem {
-  scale = shock / lattice.shock()
-  if not scale.is_finite() { fail :overflow }
-  Part { scale, filter: :stable(lattice) }
+  Part { scale: unless_overflowed(shock / lattice.shock()), filter: :stable(lattice) }
 }
 
 spec fn is_size(size: F64) -> Bool { size.is_finite() and size >= 0.0 }

@@ -60,8 +60,8 @@ pub fn Centered.size(self) -> Size { @offsets.size }
 
 // Returns the correlations at lags 0 to `last_lag`, which has to be less than the recording's size.
 //
-// A long lag has fewer pairs, and isn't scaled up to make up for it. That's what makes these the
-// correlations of some stable process, so that a fit to them is stable too.
+// A long lag has fewer pairs, and isn't scaled up to make up for it. That's the usual definition,
+// and it keeps the few pairs of a long lag from giving a correlation beyond 1 or -1.
 pub fn Centered.correlations(self, last_lag: Size) -> List<F64> {
   require last_lag < @size()
   claim result.size == last_lag + 1
