@@ -3,14 +3,7 @@
 import noise { autoregression, predicted_allan_deviation }
 import random
 import ./stopwatch { check, seconds_for }
-
-// Returns the coefficients after each value has also been made to lean on the one `lag` before it.
-fn leaning(coefficients: [F64], lag: Int, share: F64) -> List<F64> {
-  var longer = coefficients + List.filled(lag, 0.0)
-  longer[lag - 1] += share
-  for i, coefficient in coefficients { longer[i + lag] -= share * coefficient }
-  longer
-}
+import ../tests/factors { combined, seasonal }
 
 fn check_spans(name: Str, coefficients: [F64]) {
   part = autoregression(1.0, coefficients)
@@ -36,13 +29,13 @@ fn main() {
     period = 200 + generator.below(100)
     share = generator.choice([0.9, -0.9, 0.99, 0.99999]) else panic("there are four")
     first = 1.9 * generator.float() - 0.95
-    season = leaning([], period, share)
+    season = seasonal(period, share)
     check_spans("a season of {period} and {share}", season)
-    check_spans("that season with a first coefficient of {first}", leaning(season, 1, first))
-    check_spans("that season with a shorter one", leaning(season, 24, 0.5))
+    check_spans("that season with a first coefficient of {first}", combined(season, [first]))
+    check_spans("that season with a shorter one", combined(season, seasonal(24, 0.5)))
   }
 
   var smooth = List<F64>()
-  for _ in 0..4 { smooth = leaning(smooth, 96, 0.999) }
+  for _ in 0..4 { smooth = combined(smooth, seasonal(96, 0.999)) }
   check_spans("a season that's smoothed four times", smooth)
 }

@@ -1,6 +1,7 @@
 import ./stability
 import ../numbers/wide { one }
 import ../prediction/methods { unfolded_variance }
+import ../tests/factors { combined, seasonal }
 
 // A root is 1 - 2^-nearness from 0. A season's roots are spread around the circle.
 type Nearness = Int where 1 <= it <= 26
@@ -10,33 +11,22 @@ type Factors = List<Factor> where 1 <= it.size <= 4
 
 fn radius(nearness: Nearness) -> F64 { 1.0 - (1.0).ldexp(-nearness) }
 
-fn coefficients_of(factors: [Factor]) -> List<F64> {
-  var coefficients = List<F64>()
-  for factor in factors {
-    terms: List<F64> = match factor {
-      :rising(period, nearness) => List.filled(period - 1, 0.0) + [radius(nearness)]
-      :flipping(period, nearness) => List.filled(period - 1, 0.0) + [-radius(nearness)]
-      :ringing(angle, nearness) => [
-        2.0 * radius(nearness) * (F64(angle) / 81.0).cos(),
-        -radius(nearness).powi(2),
-      ]
-    }
-
-    var product = coefficients + List.filled(terms.size, 0.0)
-    for j, b in terms {
-      product[j] += b
-      for i, a in coefficients { product[i + j + 1] -= a * b }
-    }
-
-    coefficients = product
+fn Factor.coefficients(self) -> List<F64> {
+  match self {
+    :rising(period, nearness) => seasonal(period, radius(nearness))
+    :flipping(period, nearness) => seasonal(period, -radius(nearness))
+    :ringing(angle, nearness) => [
+      2.0 * radius(nearness) * (F64(angle) / 81.0).cos(),
+      -radius(nearness).powi(2),
+    ]
   }
-
-  coefficients
 }
 
 // Many of these are too smooth to fold, so this also tests that folding knows when to give up.
 test "folding makes no difference to an Allan variance" (factors: Factors, shift: u8, extra: u8) {
-  lattice = Lattice(stability.rotations_if_stable(coefficients_of(factors)) else return)
+  var coefficients = List<F64>()
+  for factor in factors { coefficients = combined(coefficients, factor.coefficients()) }
+  lattice = Lattice(stability.rotations_if_stable(coefficients) else return)
   span = (1 << (shift % 63)) + Int(extra)
 
   rotations = lattice.rotations.map(rotation => rotation.widened())

@@ -1,3 +1,5 @@
+import ../tests/factors { combined, seasonal }
+
 fn is_stable(coefficients: [F64]) -> Bool { rotations_if_stable(coefficients) is not none }
 
 test is_stable {
@@ -26,18 +28,6 @@ test "the sines are the partial correlations" {
   expect rotations.map(rotation => rotation.sine) == [2.0 / 3.0, 0.25]
 }
 
-// Returns the coefficients that have the roots of `coefficients`, and those of `factor`.
-fn combined(coefficients: [F64], factor: [F64]) -> List<F64> {
-  var product = List.filled(coefficients.size + factor.size, 0.0)
-  for i, a in coefficients { product[i] += a }
-  for j, b in factor {
-    product[j] += b
-    for i, a in coefficients { product[i + j + 1] -= a * b }
-  }
-
-  product
-}
-
 // These are in eighths, so that the coefficients are exact. A pair is real ± imaginary * i.
 type Eighths = Int where -9 <= it <= 9
 type Roots = single(Eighths) | pair(Eighths, Eighths)
@@ -60,8 +50,8 @@ test "it's stable just when all of its roots are inside the unit circle" (all_ro
   }
 
   // These add 60 more roots, which are all inside or all outside.
-  expect is_stable(combined(coefficients, List.filled(59, 0.0) + [0.5])) == are_inside
-  expect not is_stable(combined(coefficients, List.filled(59, 0.0) + [1.125]))
+  expect is_stable(combined(coefficients, seasonal(60, 0.5))) == are_inside
+  expect not is_stable(combined(coefficients, seasonal(60, 1.125)))
 }
 
 // Returns the coefficients that have one root six times, and another once. Both are in 128ths, so

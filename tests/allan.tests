@@ -1,6 +1,6 @@
 import math
 import noise { Stream, allan_deviation, white }
-import ./helpers { Kinds, is_within, parts_of }
+import ./helpers { Kinds, is_within, parts_of, repeated }
 
 fn plain_deviation(values: [F64], span: Int) -> F64 {
   negated = values.map(value => -value)
@@ -37,7 +37,7 @@ test "a bad span, or a value that isn't finite, is refused" {
 
 test "a constant recording gives 0, as does one that repeats with the span" {
   expect allan_deviation(List.filled(9, each(0.0, 0.1, F64.max_value())), 3) == 0.0
-  expect allan_deviation(List.filled_by(50, t => [0.1, 0.7, -21.3][t % 3]), each(3, 6)) == 0.0
+  expect allan_deviation(repeated([0.1, 0.7, -21.3], 50), each(3, 6)) == 0.0
 }
 
 test "a difference that's tiny beside the values is still measured" {

@@ -1,6 +1,7 @@
 import math
 import noise { Shaper, Stream, autoregression, white }
-import ./helpers { Order, adding_up_to, draw_weights, normal_draws, seasonal }
+import ./factors { seasonal }
+import ./helpers { Order, adding_up_to, draw_weights, normal_draws }
 
 // Their magnitudes add up to less than 1, so they're stable.
 type Hundredths = Int where -16 <= it <= 16

@@ -1,6 +1,6 @@
 import math
 import noise { Lag, Stream, autoregression, fit, pink, white }
-import ./helpers { Kinds, draw_weights, hourly_readings, parts_of }
+import ./helpers { Kinds, draw_weights, hourly_readings, parts_of, repeated }
 import ./plain_fit { plain_covariance }
 
 fn expect_true_report(recording: [F64], max_order: Size, last_lag: Lag) {
@@ -103,7 +103,7 @@ test "even at the edge of stability, a fit's noise stays settled, and is as repo
 ) {
   if pattern.all(level => level == pattern[0]) { return }
 
-  recording = List.filled_by(repeats * pattern.size, t => F64(pattern[t % pattern.size]))
+  recording = repeated(pattern.map(level => F64(level)), repeats * pattern.size)
   expect_settled_as_reported(recording, max_order)
 }
 
@@ -134,7 +134,7 @@ test "the recorded correlations are the recording's, however far out they're com
 
 test "an alternation's recorded correlations are the same on both sides of a last lag of 500" {
   (last_lag, last) = each((500, 24.0 / 524.0), (501, -23.0 / 524.0))
-  recording = List.filled_by(524, t => [1.0, -1.0][t % 2])
+  recording = repeated([1.0, -1.0], 524)
   recorded = fit(recording, last_lag: last_lag).correlations.recorded
 
   expect recorded.size == last_lag + 1 and recorded[0] == 1.0

@@ -1,5 +1,6 @@
 import noise { Shaper, Stream, autoregression, drift }
-import ./helpers { Order, adding_up_to, bits, normal_draws, seasonal }
+import ./factors { seasonal }
+import ./helpers { Order, adding_up_to, bits, normal_draws }
 
 test "by default, drift is a random walk from the mean" {
   var shaper = Shaper([drift(0.5)], mean: 10.0)

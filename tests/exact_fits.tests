@@ -1,14 +1,12 @@
 // Recordings that some order predicts with no error at all.
 
 import noise { Stream, fit }
-import ./helpers { normal_draws }
-
-fn repeated(pattern: [F64]) -> List<F64> { List.filled_by(100, t => pattern[t % pattern.size]) }
+import ./helpers { normal_draws, repeated }
 
 fn expect_exact_fit(pattern: [F64], coefficients: [F64]) {
   // Rounding spoils the last two, as it would most real recordings.
   (unit, level) = each((1.0, 0.0), (1e300, 0.0), (1e-300, 0.0), (0.1, 0.7), (0.3, -21.3))
-  fitted = fit(repeated(pattern).map(value => level + unit * value))
+  fitted = fit(repeated(pattern, 100).map(value => level + unit * value))
   expect fitted.order() == coefficients.size and fitted.scores.size == coefficients.size + 1
   for i, coefficient in coefficients { expect fitted.coefficients[i].is_near(coefficient, 1e-6) }
   expect fitted.scores.all(score => score.is_finite())
@@ -28,7 +26,7 @@ test "a wave of four steps has order 2, and no longer one is tried" {
 }
 
 test "an exact order's partial correlation is 1e-13 inside the edge" {
-  fitted = fit(repeated([1.0, -1.0]), score: :aic)
+  fitted = fit(repeated([1.0, -1.0], 100), score: :aic)
   expect fitted.coefficients == [-0.9999999999999]
   expect fitted.scores[1].is_near(100.0 * (2e-13).ln() + 2.0, 1e-9)
 }

@@ -1,6 +1,6 @@
 import math { tau }
 import noise { Score, Shaper, Stream, autoregression, drift, fit, white }
-import ./helpers { Kinds, bits, draw_weights, hourly_readings, normal_draws, parts_of }
+import ./helpers { Kinds, bits, draw_weights, hourly_readings, normal_draws, parts_of, repeated }
 import ./plain_fit { plain_coefficients }
 import ./precise_fit { precise_shocks }
 
@@ -111,7 +111,7 @@ test "its part is the autoregression that it describes" (kinds: Kinds, seed: Int
 }
 
 test "a fit's shock and coefficients may not rebuild its noise, but a saved shaper keeps it" {
-  fitted = fit(List.filled_by(52 * 7, day => [5.0, 6.0, 6.0, 7.0, 9.0, 2.0, 1.0][day % 7]))
+  fitted = fit(repeated([5.0, 6.0, 6.0, 7.0, 9.0, 2.0, 1.0], 52 * 7))
   expect autoregression(fitted.shock, fitted.coefficients) fails :unstable
 
   var rebuilt = Stream([drift(fitted.shock, fitted.coefficients)], seed: 1)

@@ -1,6 +1,7 @@
 import math
-import noise { Part, Shaper, autoregression, drift, fit, pink, white }
+import noise { Part, Shaper, Stream, autoregression, drift, fit, pink, white }
 import random
+import ./factors { seasonal }
 
 // A few of each kind of part, for generated tests to mix.
 pub type Kind = white | silent | pink | smooth | ringing | walk | trend | weekly | fitted
@@ -32,6 +33,15 @@ pub fn normal_draws(count: Size, seed: Int) -> List<F64> {
   List.filled_by(count, _ => generator.normal())
 }
 
+pub fn record(parts: [Part], seed: i128, count: Size) -> List<F64> {
+  var stream = Stream(parts, seed)
+  stream.next(count)
+}
+
+pub fn repeated(pattern: [F64], count: Size) -> List<F64> {
+  List.filled_by(count, t => pattern[t % pattern.size])
+}
+
 // Unlike ==, a comparison of these tells 0.0 from -0.0.
 pub fn bits(values: [F64]) -> List<u64> { values.map(value => value.bits()) }
 
@@ -48,11 +58,6 @@ pub fn draw_weights(parts: [Part], count: Size) -> List<List<F64>> {
   }
 
   weights
-}
-
-// Each value leans only on the one that came `period` before it.
-pub fn seasonal(period: Int, coefficient: F64) -> List<F64> {
-  List.filled(period - 1, 0.0) + [coefficient]
 }
 
 // Returns `order` positive coefficients that add up to `sum`. They're stable just when it's

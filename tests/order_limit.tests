@@ -1,19 +1,16 @@
 // An order near a recording's length can match any values at all, so a fit stops at half of it.
 
-import noise { Score, Stream, fit, white }
-
-fn hiss(count: Size, seed: Int) -> List<F64> {
-  var stream = Stream([white(1.0)], seed)
-  stream.next(count)
-}
+import noise { Score, fit, white }
+import ./helpers { record }
 
 test "a large maximum finds no long memory in white noise" {
   (score, order, shock) = each((Score.bic, 0, "0.92525"), (Score.aic, 2, "0.89302"))
-  fitted = fit(hiss(100, seed: 1), max_order: 100, score: score)
+  hiss = record([white(1.0)], seed: 1, count: 101)
+  fitted = fit(hiss[..100], max_order: 100, score: score)
   expect fitted.order() == order and fitted.shock.to_fixed(5) == shock
   expect fitted.scores.size == 51 and fitted.correlations.recorded.size == 100
-  expect fitted.scores == fit(hiss(100, seed: 1), max_order: 50, score: score).scores
-  expect fit(hiss(101, seed: 1), max_order: 101, score: score).scores.size == 51
+  expect fitted.scores == fit(hiss[..100], max_order: 50, score: score).scores
+  expect fit(hiss, max_order: 101, score: score).scores.size == 51
 }
 
 test "five values are fitted up to order 2, and two values up to order 1" {
@@ -32,7 +29,7 @@ test "every order is scored up to half the length, or the maximum if that's less
   seed: Int,
   score: Score,
 ) {
-  recording = hiss(2 + Int(extra), seed)
+  recording = record([white(1.0)], seed, 2 + Int(extra))
   longest = min(Int(max_order), recording.size / 2)
   fitted = fit(recording, max_order, score)
   expect fitted.scores.size == longest + 1

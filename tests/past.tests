@@ -1,5 +1,6 @@
 import noise { Part, Shaper, Stream, drift, predicted_allan_deviation, white }
-import ./helpers { Kinds, Order, adding_up_to, bits, is_within, normal_draws, parts_of, seasonal }
+import ./factors { seasonal }
+import ./helpers { Kinds, Order, adding_up_to, bits, is_within, normal_draws, parts_of }
 
 fn shaped(part: Part, draws: [F64]) -> List<F64> {
   var shaper = Shaper([part])

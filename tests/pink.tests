@@ -1,6 +1,6 @@
 import math { pi }
-import noise { Shaper, Stream, pink, pink_with_floor, predicted_allan_deviation }
-import ./helpers { bits, draw_weights, is_within, normal_draws }
+import noise { Shaper, pink, pink_with_floor, predicted_allan_deviation }
+import ./helpers { bits, draw_weights, is_within, normal_draws, record }
 
 // Returns what a single draw of 1 adds to the values from then on.
 fn impulse_response(octaves: Int, count: Size) -> List<F64> {
@@ -44,11 +44,7 @@ test "it has its size, and its long-run covariances, from the first value" {
 }
 
 test "an odd count of octaves is rounded up" {
-  values = [7, 8, 9].map(octaves => {
-    var stream = Stream([pink(1.0, octaves)], seed: 1)
-    bits(stream.next(100))
-  })
-
+  values = [7, 8, 9].map(octaves => bits(record([pink(1.0, octaves)], seed: 1, count: 100)))
   expect values[0] == values[1] and values[1] != values[2]
   expect [7, 8, 9].map(octaves => Shaper([pink(1.0, octaves)]).draws_needed(1)) == [8, 8, 9]
 }

@@ -2,9 +2,8 @@ import math
 import noise {
   Part, autoregression, drift, fit, pink, pink_with_floor, predicted_allan_deviation, white,
 }
-import ./helpers {
-  Kinds, Order, adding_up_to, draw_weights, is_within, normal_draws, parts_of, seasonal,
-}
+import ./factors { seasonal }
+import ./helpers { Kinds, Order, adding_up_to, draw_weights, is_within, normal_draws, parts_of }
 
 // Works out the expected Allan deviation at one starting point from what a real Shaper does with
 // each draw.

@@ -1,11 +1,7 @@
 import noise { allan_deviation, fit_sensor }
-import ./helpers { is_within }
+import ./helpers { is_within, repeated }
 
 fn ramp(count: Size) -> List<F64> { List.filled_by(count, t => F64(t)) }
-
-fn repeated(pattern: [F64], count: Size) -> List<F64> {
-  List.filled_by(count, t => pattern[t % pattern.size])
-}
 
 fn expect_three_places(found: [F64], expected: [F64]) {
   expect found.map(number => number.round_to(3)) == expected

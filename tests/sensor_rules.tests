@@ -5,7 +5,7 @@ import noise {
   Part, Score, SensorFit, Stream, allan_deviation, drift, fit_sensor, pink_with_floor,
   predicted_allan_deviation, white,
 }
-import ./helpers { Kinds, parts_of }
+import ./helpers { Kinds, parts_of, repeated }
 
 // Which of white, pink and a walk each mix has.
 const mixes: List<List<Int>> = [[0], [1], [2], [0, 1], [0, 2], [1, 2], [0, 1, 2]]
@@ -134,7 +134,7 @@ test "every usable recording gets a sensor fit, however extreme" (
   at: u8,
   first_span: FirstSpan,
 ) {
-  var recording = List.filled_by(32 * first_span, t => pattern[t % pattern.size].value)
+  var recording = repeated(pattern.map(extreme => extreme.value), 32 * first_span)
   recording[Int(at) % recording.size] = blip.value
   if [1, 2, 4].all(times => allan_deviation(recording, times * first_span) == 0.0) {
     expect fit_sensor(recording, first_span) fails :constant
@@ -144,7 +144,7 @@ test "every usable recording gets a sensor fit, however extreme" (
 }
 
 test "deviations that are at the very bottom of the range, or tiny beside the values, are fitted" {
-  flicker = List.filled_by(256, t => [0.0, 5e-324][t % 2])
+  flicker = repeated([0.0, 5e-324], 256)
   expect_true_report(flicker, fit_sensor(flicker))
 
   hidden_ramp = List.filled_by(64, t => [1e200, 1e-200 * F64(t)][t % 2])

@@ -1,15 +1,10 @@
 // Sensor fits of streams whose parts are known.
 
 import noise {
-  Part, Stream, allan_deviation, autoregression, drift, fit_sensor, pink, pink_with_floor,
+  Part, allan_deviation, autoregression, drift, fit_sensor, pink, pink_with_floor,
   predicted_allan_deviation, white,
 }
-import ./helpers { is_within }
-
-fn record(parts: [Part], seed: Int, count: Size) -> List<F64> {
-  var stream = Stream(parts, seed)
-  stream.next(count)
-}
+import ./helpers { is_within, record }
 
 fn expect_alone(part: Part, seed: Int, sizes: [F64]) {
   fitted = fit_sensor(record([part], seed, 10_000))

@@ -3,12 +3,11 @@
 
 import math { tau }
 import noise { Stream, autoregression, fit }
-import ./helpers { normal_draws }
+import ./helpers { normal_draws, record, repeated }
 import ./precise_fit { precise_shocks }
 
 fn hand_movement(seed: Int) -> List<F64> {
-  var stream = Stream([autoregression(1.0, [2.94, -2.8812, 0.941192])], seed)
-  stream.next(20_000)
+  record([autoregression(1.0, [2.94, -2.8812, 0.941192])], seed, 20_000)
 }
 
 test "noise that's as smooth as a hand's movement gets its own order and shock" {
@@ -149,5 +148,5 @@ type Period = Int where 3 <= it <= 24
 
 test "so are those of any long tone that repeats" (period: Period, places: Places, extra: u8) {
   cycle = List.filled_by(period, i => rounded((tau * F64(i) / F64(period)).sin(), places))
-  expect_stated_scores(List.filled_by(10_000 + Int(extra), i => cycle[i % period]))
+  expect_stated_scores(repeated(cycle, 10_000 + Int(extra)))
 }

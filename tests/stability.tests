@@ -1,5 +1,6 @@
 import noise { Shaper, autoregression, drift }
-import ./helpers { Order, adding_up_to, seasonal }
+import ./factors { seasonal }
+import ./helpers { Order, adding_up_to }
 
 fn expect_only_as_drift(coefficients: [F64]) {
   expect autoregression(1.0, coefficients) fails :unstable

@@ -1,20 +1,17 @@
 import noise { Shaper, Stream, autoregression, drift, pink, white }
-import ./helpers { Kinds, bits, normal_draws, parts_of }
+import ./helpers { Kinds, bits, normal_draws, parts_of, record }
 
 test "a stream is a shaper that's given the seed's normal numbers" (kinds: Kinds, seed: Int) {
   var stream = Stream(parts_of(kinds), seed, mean: 3.0), shaper = Shaper(parts_of(kinds), mean: 3.0)
   expect bits(stream.next(50)) == bits(shaper.shape(normal_draws(shaper.draws_needed(50), seed)))
 }
 
+fn white_bits(seed: i128) -> List<u64> { bits(record([white(1.0)], seed, 100)) }
+
 test "only a seed's low 64 bits count, and all of those do" {
   expect white_bits(seed: 5) == white_bits(seed: (1 << 64) + 5)
   expect white_bits(seed: -1) == white_bits(seed: (1 << 64) - 1)
   expect white_bits(seed: 5) != white_bits(seed: (1 << 32) + 5)
-}
-
-fn white_bits(seed: i128) -> List<u64> {
-  var stream = Stream([white(1.0)], seed)
-  bits(stream.next(100))
 }
 
 test "a stream's chunks make no difference" (kinds: Kinds, seed: Int, counts: List<u8>) {
