@@ -4,7 +4,7 @@ import noise { Shaper, autoregression }
 import random
 import ./stopwatch { check, seconds_for }
 
-const old_save: [u8] = embed "../tests/golden/faint_shaper.save"
+const old_save: [u8] = embed "../tests/golden/negligible_sines_shaper.save"
 
 type Draws = normal | often_zero | from_rest
 

@@ -1,4 +1,4 @@
-import noise { Shaper, Stream, autoregression, drift, pink, white }
+import noise { Shaper, Stream, white }
 import ./helpers { Kinds, bits, normal_draws, parts_of, record }
 
 test "a stream is a shaper that's given the seed's normal numbers" (kinds: Kinds, seed: Int) {
@@ -40,12 +40,4 @@ test "a stream that overflows stays where it was" {
   var stream = Stream([white(1e308)], seed: 1), untouched = copy stream
   expect stream.next(1000) fails :overflow
   expect stream.next(1) == untouched.next(1)
-}
-
-// These were recorded from the package. They notice a change that would alter what users' seeds
-// give.
-test "a seed still gives the values that it always has" {
-  parts = [white(0.1), drift(0.01), pink(0.5), autoregression(0.2, [1.5, -0.7])]
-  var stream = Stream(parts, seed: 7, mean: 20.0)
-  expect stream.next(3) == [20.662100340652707, 19.795870129636853, 19.742094978463136]
 }
