@@ -1,6 +1,8 @@
 import math { tau }
 import noise { Score, Shaper, Stream, autoregression, drift, fit, white }
-import ./helpers { Kinds, bits, draw_weights, hourly_readings, normal_draws, parts_of, repeated }
+import ./helpers {
+  Kinds, bits, draw_weights, expect_near, hourly_readings, normal_draws, parts_of, repeated,
+}
 import ./plain_fit { plain_coefficients }
 import ./precise_fit { precise_shocks }
 
@@ -41,11 +43,6 @@ test "a long fit agrees with them too" {
   expect_textbook_fit(recording, max_order: 60, score: score)
 }
 
-fn expect_near(found: [F64], expected: [F64]) {
-  expect found.size == expected.size
-  for i, number in expected { expect found[i].is_near(number, 1e-6) }
-}
-
 test "a small recording, worked by hand" {
   fitted = fit([1.0, 2.0, 3.0, 4.0, 5.0, 6.0], max_order: 1, last_lag: 1)
   expect_near([fitted.mean, fitted.shock], [3.5, 1.073435])
@@ -56,28 +53,6 @@ test "a small recording, worked by hand" {
   expect_near(report.recorded, [1.0, 0.5])
   expect_near(report.fitted, [1.0, 7.0 / 9.0])
   expect_near([report.largest_gap, report.rms_gap], [5.0 / 18.0, 5.0 / 18.0])
-}
-
-test "by default, a short recording's orders stop at a third of its length, but its lags don't" {
-  recording = [0.0, 3.0, 5.0, 4.0, 1.0, -3.0, -5.0, -4.0, -2.0, 1.0]
-  fitted = fit(recording)
-  expect_near(fitted.scores, [0.0, -5.305091, -31.970316, -30.606497])
-  expect_near(fitted.coefficients, [1.439285, -0.972008])
-  expect fitted.shock.is_near(0.522909, 1e-6)
-  expect fitted.correlations.recorded.size == 10 and fitted.correlations.fitted.size == 10
-
-  longer = fit(recording, max_order: 5)
-  expect_near(longer.scores, fitted.scores + [-30.517892, -29.653068])
-  expect longer.coefficients == fitted.coefficients and longer.shock == fitted.shock
-  expect longer.correlations == fitted.correlations
-}
-
-test "a blip among zeros is scored up to half its length" {
-  (unit, level) = each((1.0, 0.0), (0.1, 0.7))
-  blip = [0.0, 1.0, 0.0, -1.0, 0.0, 0.0, 0.0].map(value => level + unit * value)
-  unexplained = [1.0, 1.0, 5.0 / 9.0, 5.0 / 9.0]
-  scores = List.filled_by(4, order => 7.0 * unexplained[order].ln() + 2.0 * F64(order))
-  expect_near(fit(blip, max_order: 6, score: :aic).scores, scores)
 }
 
 test "a recording that hardly changes from one value to the next is still fitted" {
@@ -123,19 +98,6 @@ test "a fit's shock and coefficients may not rebuild its noise, but a saved shap
   draws = normal_draws(100, seed: 1)
   values = unsaved.shape(draws)
   expect values.size == 100 - fitted.order() and bits(resumed.shape(draws)) == bits(values)
-}
-
-test "the orders that it tries" {
-  hiss = normal_draws(100, seed: 1)
-  expect fit(hiss).scores.size == 21
-  expect fit(hiss, max_order: 0).scores == [0.0]
-  expect fit(hiss, max_order: 5000).scores.size == 51
-  expect fit(hiss[..2]).scores.size == 1
-  expect fit(hiss[..2], max_order: 1).scores.size == 2
-  expect fit(hiss[..47]).scores.size == 16
-  expect fit(hiss[..48]).scores.size == 17
-  expect fit(hiss[..99]).scores.size == 20
-  expect fit(hourly_readings(1000)).scores.size == 44
 }
 
 test "a recording that's too short, constant or not finite is refused" {

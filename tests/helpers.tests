@@ -75,3 +75,8 @@ pub type Order = Int where 1 <= it <= 80
 pub fn is_within(share: F64, found: F64, expected: F64) -> Bool {
   found.is_near(expected, share * expected.abs())
 }
+
+pub fn expect_near(found: [F64], expected: [F64]) {
+  expect found.size == expected.size
+  for i, number in expected { expect found[i].is_near(number, 1e-6) }
+}
