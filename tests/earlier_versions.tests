@@ -1,5 +1,6 @@
 // Values and saves that earlier versions gave, which every later one has to match to the last bit.
-// The saves are in golden/. bench/ pins a few long seasons too, which are too slow to run here.
+// The saves are in golden/. bench/value_speed.stet and bench/prediction_speed.stet also pin a few
+// long seasons, which need an optimized build.
 
 import crc
 import noise { Shaper, Stream, autoregression, drift, fit, pink, white }

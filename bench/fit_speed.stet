@@ -1,4 +1,4 @@
-// A fit's correlations at long lags, whose speed only shows in a built program.
+// A fit of a million values is quick at any last lag.
 
 import noise { Lag, Stream, autoregression, fit, pink, white }
 import ./stopwatch { check, seconds_for }

@@ -1,6 +1,6 @@
 // Stable parts with the same count of coefficients make their values at about the same speed.
 
-import noise { Shaper, autoregression }
+import noise { Shaper, Stream, autoregression }
 import random
 import ./stopwatch { check, seconds_for }
 
@@ -35,7 +35,7 @@ fn check_speed(name: Str, shaper: Shaper, kind: Draws) {
   check(0.4 < ratio < 2.5, "it takes about the usual time")
 }
 
-fn main() {
+fn check_drawn_parts() {
   var generator = random.new(1)
   for round in 0..24 {
     kind = Draws.all[round % 3]
@@ -47,6 +47,26 @@ fn main() {
     size = (0.005).ldexp(-46 * round)
     check_speed("100 coefficients of {size}", shaper_of(List.filled(100, size)), kind)
   }
+}
 
+fn seconds_for_week(first: F64, last: F64, expected: (F64, F64)) -> F64 {
+  week = autoregression(1.0, [first] + List.filled(10_078, 0.0) + [0.9, last])
+  seconds_for(() => {
+    var stream = Stream([week], seed: 1)
+    values = stream.next(20_000)
+    check((values[0], values[19_999]) == expected, "a seed gives the values that it used to")
+  })
+}
+
+fn check_weeks() {
+  six = seconds_for_week(0.6, -0.54, (0.6645294610503294, 0.4251947905093605))
+  five = seconds_for_week(0.5, -0.45, (0.6040619959000242, 0.5288066859053185))
+  Console.print("a week takes {six} s with 0.6, and {five} s with 0.5")
+  check(max(six, five) <= 2.0 * min(six, five), "neither week takes twice as long as the other")
+}
+
+fn main() {
+  check_drawn_parts()
+  check_weeks()
   check_speed("an earlier version's save", Shaper.resume(old_save), :normal)
 }

@@ -23,7 +23,7 @@ fn check_spans(name: Str, coefficients: [F64]) {
   }
 }
 
-fn main() {
+fn check_drawn_seasons() {
   var generator = random.new(1)
   for _ in 0..4 {
     period = 200 + generator.below(100)
@@ -38,4 +38,35 @@ fn main() {
   var smooth = List<F64>()
   for _ in 0..4 { smooth = combined(smooth, seasonal(96, 0.999)) }
   check_spans("a season that's smoothed four times", smooth)
+}
+
+fn seconds_to_predict(day: [F64], span: Int, expected: F64) -> F64 {
+  part = autoregression(1.0, day)
+  seconds = seconds_for(() => {
+    predicted = predicted_allan_deviation([part], span)
+    check(predicted.is_near(expected, 1e-12 * expected), "it agrees to 12 digits")
+  })
+
+  Console.print("{expected} takes {seconds} s at a span of {span}")
+  seconds
+}
+
+fn check_days() {
+  longest = seconds_to_predict(seasonal(1440, 0.9), 2_073_601, 0.00691009248803)
+  smoothed_day = [0.6] + List.filled(1438, 0.0) + [0.9, -0.54]
+  for (day, span, expected) in [
+    (seasonal(1440, 0.9), 65_536, 0.0324759012078),
+    (seasonal(1440, 0.9), 1_048_576, 0.00966986650745),
+    (seasonal(1440, 0.99), 1_048_576, 0.0870852149416),
+    // This one is from an earlier version, which took minutes over it.
+    (smoothed_day, 1_048_576, 0.024174664528312146),
+  ] {
+    seconds = seconds_to_predict(day, span, expected)
+    check(seconds <= 3.0 * longest, "a shorter span takes at most three times as long")
+  }
+}
+
+fn main() {
+  check_drawn_seasons()
+  check_days()
 }
