@@ -15,7 +15,7 @@ const rounding = 1e-30
 
 // Returns the half square, or none unless it has 14 good digits. `sines` are the lattice's.
 pub fn by_folding(sines: [Wide], weights: [Wide], span: Int, fade: fn(edit [Wide])) -> Wide? {
-  require span >= 1, not sines.is_empty()
+  require span >= 1, not sines.is_empty(), weights.size == sines.size
 
   var echo = copy weights, covariances = List<Wide>()
   for _ in sines {
